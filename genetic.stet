@@ -2,11 +2,14 @@
 
 pub module
 
+import ./src/batch
 import ./src/ranking
 
 pub type Id = ranking.Id
 pub type Violation = ranking.Violation
+pub type Entry<C: Owned> = batch.Entry<C>
 pub type Scored<C: Owned, S: Owned> = ranking.Scored<C, S>
+pub type Refusal = batch.Refusal
 
 // The two usual comparisons. They work on numbers, and on tuples of them, which compare from the
 // left.

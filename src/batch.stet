@@ -1,0 +1,72 @@
+// One generation's candidates, and what the caller has said about each so far.
+//
+// An answer goes in its candidate's own slot, and nothing records when it came. That's why the
+// order in which scores arrive can't affect a run.
+
+import ./ranking { Id, Scored, Violation }
+
+// A candidate that's handed out to be scored.
+pub data Entry<C: Owned> { id: Id, candidate: C, violation: Violation }
+
+pub type Slot<C: Owned, S: Owned> = waiting(Entry<C>) | scored(Scored<C, S>) | failed(Entry<C>)
+
+// Why a score or a failure wasn't accepted.
+pub type Refusal = unknown(Id) | repeated(Id) | not_a_number(Id)
+
+Refusal is Shown {
+  fn text(self) -> Text {
+    match self {
+      :unknown(id) => "no candidate has the id {id}"
+      :repeated(id) => "candidate {id} has already been scored or marked failed"
+      :not_a_number(id) => "the score for candidate {id} holds a NaN, so it can't be ranked"
+    }
+  }
+}
+
+pub type Batch<C: Owned, S: Owned> {
+  pub readonly first_id: Size,
+  pub readonly slots: List<Slot<C, S>>,
+  pub readonly waiting: Size,
+}
+  claim @waiting == @slots.count(slot => slot is :waiting(_))
+
+pub fn Batch.new(first_id: Size) -> Batch<C, S> { Batch { first_id, slots: [], waiting: 0 } }
+
+pub fn Batch.next_id(self) -> Id { @first_id + @slots.size }
+
+pub fn Batch.add(edit self, take candidate: C, violation: Violation) {
+  @slots.push(:waiting(Entry { id: @next_id(), candidate, violation }))
+  @waiting += 1
+}
+
+pub fn Batch.pending<C: Owned + Copy, S: Owned>(self) -> List<Entry<C>> {
+  @slots.filter_map(slot => if slot is :waiting(entry) { entry } else { none })
+}
+
+pub fn Batch.score<C: Owned + Copy, S: Owned + Equal>(edit self, id: Id, take score: S)
+    fails Refusal {
+  entry = @waiting_entry(id)
+
+  // Every comparison with a NaN is false, so once one was the best, nothing could ever beat it.
+  if score != score { fail :not_a_number(id) }
+
+  scored = Scored { id, candidate: entry.candidate, violation: entry.violation, score }
+  @slots[id - @first_id] = :scored(scored)
+  @waiting -= 1
+}
+
+pub fn Batch.mark_failed<C: Owned + Copy, S: Owned>(edit self, id: Id) fails Refusal {
+  entry = @waiting_entry(id)
+  @slots[id - @first_id] = :failed(entry)
+  @waiting -= 1
+}
+
+fn Batch.waiting_entry(self, id: Id) -> read Entry<C> fails Refusal {
+  if id < 0 or id >= @next_id() { fail :unknown(id) }
+
+  // Earlier batches only ended once all of their candidates had been answered.
+  if id < @first_id { fail :repeated(id) }
+
+  :waiting(entry) = @slots[id - @first_id] else fail :repeated(id)
+  entry
+}
