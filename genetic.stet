@@ -3,13 +3,19 @@
 pub module
 
 import ./src/batch
+import ./src/choices
 import ./src/ranking
+import ./src/selection
 
 pub type Id = ranking.Id
 pub type Violation = ranking.Violation
 pub type Entry<C: Owned> = batch.Entry<C>
 pub type Scored<C: Owned, S: Owned> = ranking.Scored<C, S>
 pub type Refusal = batch.Refusal
+pub type Count = selection.Count
+pub type Share = selection.Share
+pub type Choices<T: Owned> = choices.Choices<T>
+pub type Selection = selection.Selection
 
 // The two usual comparisons. They work on numbers, and on tuples of them, which compare from the
 // left.
