@@ -4,6 +4,7 @@ pub module
 
 import ./src/batch
 import ./src/choices
+import ./src/operator
 import ./src/ranking
 import ./src/selection
 
@@ -16,6 +17,8 @@ pub type Count = selection.Count
 pub type Share = selection.Share
 pub type Choices<T: Owned> = choices.Choices<T>
 pub type Selection = selection.Selection
+pub type Probability = operator.Probability
+pub type Operator<C: Owned> = operator.Operator<C>
 
 // The two usual comparisons. They work on numbers, and on tuples of them, which compare from the
 // left.
