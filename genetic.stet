@@ -4,6 +4,7 @@ pub module
 
 import ./src/batch
 import ./src/choices
+import ./src/island
 import ./src/operator
 import ./src/ranking
 import ./src/selection
@@ -19,6 +20,7 @@ pub type Choices<T: Owned> = choices.Choices<T>
 pub type Selection = selection.Selection
 pub type Probability = operator.Probability
 pub type Operator<C: Owned> = operator.Operator<C>
+pub type Island<C: Owned> = island.Island<C>
 
 // The two usual comparisons. They work on numbers, and on tuples of them, which compare from the
 // left.
