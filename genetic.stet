@@ -2,13 +2,15 @@
 
 pub module
 
-import ./src/batch
+import random
+import ./src/batch { Batch }
 import ./src/choices
-import ./src/island
+import ./src/island { Population }
 import ./src/operator
 import ./src/ranking
 import ./src/selection
 
+pub type Rng = random.Rng
 pub type Id = ranking.Id
 pub type Violation = ranking.Violation
 pub type Entry<C: Owned> = batch.Entry<C>
@@ -26,3 +28,96 @@ pub type Island<C: Owned> = island.Island<C>
 // left.
 pub fn lower_is_better<S: Ordered>(a: S, b: S) -> Bool { a < b }
 pub fn higher_is_better<S: Ordered>(a: S, b: S) -> Bool { a > b }
+
+pub type SetupError = no_islands | no_starters(Size)
+
+SetupError is Shown {
+  fn text(self) -> Text {
+    match self {
+      :no_islands => "an optimiser needs at least one island"
+      :no_starters(at) => "island {at} has no starting candidates"
+    }
+  }
+}
+
+// The generation can't end yet, because this many candidates are still to be answered.
+pub data Waiting { count: Size }
+
+Waiting is Shown {
+  fn text(self) -> Text { "still waiting for {@count.with_noun("score", "scores")}" }
+}
+
+// Evolves candidates of type C, which the caller gives scores of type S.
+pub type Optimiser<C: Owned + Copy, S: Owned + Copy + Equal> {
+  is_better: fn(S, S) -> Bool,
+  populations: List<Population<C, S>>,
+
+  // The starters are generation 0.
+  pub readonly generation: Size,
+  batch: Batch<C, S>,
+
+  // The best of the generations before this one.
+  earlier_best: Scored<C, S>?,
+}
+
+// `is_better(a, b)` says whether score a is better than score b. It has to be a consistent order.
+pub fn Optimiser.new(
+  islands: [Island<C>],
+  take is_better: fn(S, S) -> Bool,
+  seed: i128,
+) -> Optimiser<C, S> fails SetupError {
+  if islands.is_empty() { fail :no_islands }
+
+  var populations = List<Population<C, S>>(), first_batch = Batch<C, S>.new(0)
+  for at, settings in islands {
+    if settings.starters.is_empty() { fail :no_starters(at) }
+
+    // Each island has its own random numbers, so that nothing on another one can affect it.
+    populations.push(Population<C, S>.new(settings, random.stream(seed, at)))
+    for starter in settings.starters { first_batch.add(at, starter, 0.0) }
+  }
+
+  Optimiser { is_better, populations, generation: 0, batch: first_batch, earlier_best: none }
+}
+
+// Returns the candidates of this generation that haven't been answered yet, in order of their ids.
+pub fn Optimiser.pending(self) -> List<Entry<C>> { @batch.pending() }
+
+// How many candidates are pending.
+pub fn Optimiser.waiting(self) -> Size { @batch.waiting }
+
+pub fn Optimiser.score(edit self, id: Id, take score: S) fails Refusal { @batch.score(id, score) }
+
+// Says that a candidate won't get a score, so that its generation can end without one.
+pub fn Optimiser.mark_failed(edit self, id: Id) fails Refusal { @batch.mark_failed(id) }
+
+// Returns the best candidate that has been scored so far, even in a generation that hasn't ended.
+// It looks at the whole of the current batch.
+pub fn Optimiser.best(self) -> Scored<C, S>? { @batch.best(@earlier_best, @is_better) }
+
+// Returns an island's members, best first. They only change when a generation ends.
+pub fn Optimiser.members(self, island: Size) -> [Scored<C, S>] {
+  require island < @island_count()
+
+  @populations[island].members
+}
+
+pub fn Optimiser.island_count(self) -> Size { @populations.size }
+
+// Ends this generation, and breeds the next.
+pub fn Optimiser.advance(edit self) fails Waiting {
+  if @batch.waiting > 0 { fail Waiting { count: @batch.waiting } }
+
+  @earlier_best = @best()
+  @generation += 1
+  ended = replace(edit @batch, Batch<C, S>.new(@batch.next_id()))
+  var results = ended.into_results(@populations.size)
+
+  for at, edit population in @populations {
+    population.admit(replace(edit results[at].scored, []), @is_better)
+  }
+
+  for at, edit population in @populations {
+    for child in population.breed(results[at].failed) { @batch.add(at, child, 0.0) }
+  }
+}

@@ -1,2 +1,105 @@
 expect lower_is_better(1.5, 2.0) and not lower_is_better(2, 2)
 expect higher_is_better((2, 0), (1, 9)) and not higher_is_better(2, 2)
+
+fn nudge(edit n: Int, edit rng: Rng) { n += rng.between(-3, 3) }
+fn average(edit n: Int, mate: Int, edit _rng: Rng) { n = (n + mate) / 2 }
+
+fn island_from(take starters: List<Int>) -> Island<Int> {
+  Island { starters, operator: :sequence([:crossover(average), :mutation(nudge)]) }
+}
+
+fn start(islands: [Island<Int>], seed: Int = 1) -> Optimiser<Int, Int> {
+  Optimiser<Int, Int>.new(islands, lower_is_better, seed)
+}
+
+// Scores each candidate by its distance from 50.
+fn run(edit optimiser: Optimiser<Int, Int>, generations: Int) {
+  for _ in 0..generations {
+    for entry in optimiser.pending() { optimiser.score(entry.id, (entry.candidate - 50).abs()) }
+    optimiser.advance()
+  }
+}
+
+fn candidates(optimiser: Optimiser<Int, Int>) -> List<Int> {
+  optimiser.pending().map(entry => entry.candidate)
+}
+
+test "one starter grows into a population that finds the optimum" {
+  var optimiser = start([Island { ..island_from([0]), size: 20 }])
+  run(edit optimiser, 60)
+  expect optimiser.generation == 60 and optimiser.members(0).size == 20
+  expect optimiser.best()?.candidate == 50
+}
+
+test "the first batch is every island's starters" {
+  optimiser = start([island_from([7, 8]), island_from([9])])
+  listed = optimiser.pending().map(entry => (entry.id, entry.island, entry.candidate))
+  expect listed == [(0, 0, 7), (1, 0, 8), (2, 1, 9)]
+  expect optimiser.best() is none
+}
+
+test "an optimiser needs an island, and each island needs a starter" {
+  expect start([]) fails :no_islands
+  expect start([island_from([1]), island_from([])]) fails :no_starters(1)
+}
+
+test "a generation waits until every candidate is scored or marked failed" {
+  var optimiser = start([island_from([1, 2]), island_from([3])])
+  optimiser.score(1, 5)
+  expect optimiser.advance() fails Waiting { count: 2 }
+  optimiser.mark_failed(0)
+  expect optimiser.advance() fails Waiting { count: 1 }
+  optimiser.score(2, 5)
+  optimiser.advance()
+  expect optimiser.pending().map(entry => entry.id) == [3, 4, 5]
+}
+
+test "a late score from an earlier generation is refused" {
+  var optimiser = start([island_from([1, 2])])
+  run(edit optimiser, 1)
+  before = copy optimiser
+  expect optimiser.score(1, -99) fails :repeated(1)
+  expect optimiser.batch == before.batch and optimiser.best() == before.best()
+}
+
+test "the best counts as soon as it's scored, and a tie goes to the lower id" {
+  var optimiser = start([island_from([1, 2, 3])])
+  optimiser.score(2, 5)
+  expect optimiser.best()?.id == 2
+  optimiser.score(0, 5)
+  optimiser.score(1, 5)
+  expect optimiser.best()?.id == 0
+  optimiser.advance()
+  optimiser.score(3, 5)
+  expect optimiser.best()?.id == 0
+}
+
+test "a run carries on through generations in which everything fails" {
+  var optimiser = start([island_from([1, 2, 3])])
+  run(edit optimiser, each(0, 1))
+  best = optimiser.best()
+  for _ in 0..3 {
+    for entry in optimiser.pending() { optimiser.mark_failed(entry.id) }
+    optimiser.advance()
+    expect optimiser.waiting() == 3 and optimiser.best() == best
+  }
+}
+
+test "the seed decides the run" {
+  var runs = List<List<Int>>()
+  for seed in [1, 1, 2] {
+    var optimiser = start([island_from([0, 10, 20, 30, 40])], seed)
+    run(edit optimiser, 3)
+    runs.push(candidates(optimiser))
+  }
+
+  expect runs[0] == runs[1] and runs[0] != runs[2]
+}
+
+test "one island doesn't affect another" {
+  var alone = start([island_from([0, 10, 20])])
+  var together = start([island_from([0, 10, 20]), island_from([50, 50])])
+  run(edit alone, 5)
+  run(edit together, 5)
+  expect candidates(together)[..3] == candidates(alone)
+}

@@ -3,10 +3,10 @@
 // An answer goes in its candidate's own slot, and nothing records when it came. That's why the
 // order in which scores arrive can't affect a run.
 
-import ./ranking { Id, Scored, Violation }
+import ./ranking { Id, Scored, Violation, outranks }
 
 // A candidate that's handed out to be scored.
-pub data Entry<C: Owned> { id: Id, candidate: C, violation: Violation }
+pub data Entry<C: Owned> { id: Id, island: Size, candidate: C, violation: Violation }
 
 pub type Slot<C: Owned, S: Owned> = waiting(Entry<C>) | scored(Scored<C, S>) | failed(Entry<C>)
 
@@ -34,8 +34,8 @@ pub fn Batch.new(first_id: Size) -> Batch<C, S> { Batch { first_id, slots: [], w
 
 pub fn Batch.next_id(self) -> Id { @first_id + @slots.size }
 
-pub fn Batch.add(edit self, take candidate: C, violation: Violation) {
-  @slots.push(:waiting(Entry { id: @next_id(), candidate, violation }))
+pub fn Batch.add(edit self, island: Size, take candidate: C, violation: Violation) {
+  @slots.push(:waiting(Entry { id: @next_id(), island, candidate, violation }))
   @waiting += 1
 }
 
@@ -45,13 +45,12 @@ pub fn Batch.pending<C: Owned + Copy, S: Owned>(self) -> List<Entry<C>> {
 
 pub fn Batch.score<C: Owned + Copy, S: Owned + Equal>(edit self, id: Id, take score: S)
     fails Refusal {
-  entry = @waiting_entry(id)
+  Entry { island, candidate, violation, .. } = @waiting_entry(id)
 
   // Every comparison with a NaN is false, so once one was the best, nothing could ever beat it.
   if score != score { fail :not_a_number(id) }
 
-  scored = Scored { id, candidate: entry.candidate, violation: entry.violation, score }
-  @slots[id - @first_id] = :scored(scored)
+  @slots[id - @first_id] = :scored(Scored { id, island, candidate, violation, score })
   @waiting -= 1
 }
 
@@ -69,4 +68,37 @@ fn Batch.waiting_entry(self, id: Id) -> read Entry<C> fails Refusal {
 
   :waiting(entry) = @slots[id - @first_id] else fail :repeated(id)
   entry
+}
+
+// Returns the best of `earlier` and this batch's scored candidates. The slots are read in the order
+// of their ids, so a tie goes to the one that was handed out first, whichever was scored first.
+pub fn Batch.best<C: Owned + Copy, S: Owned + Copy>(
+  self,
+  earlier: Scored<C, S>?,
+  is_better: fn(S, S) -> Bool,
+) -> Scored<C, S>? {
+  var best = copy earlier
+  for slot in @slots {
+    :scored(scored) = slot else continue
+    if best is some(leader) and not outranks(scored, leader, is_better) { continue }
+    best = scored
+  }
+
+  best
+}
+
+// What became of one island's candidates.
+pub data Results<C: Owned, S: Owned> { scored: List<Scored<C, S>> = [], failed: List<C> = [] }
+
+pub fn Batch.into_results(take self, island_count: Size) -> List<Results<C, S>> {
+  var results = List.filled_by(island_count, _ => Results<C, S> {})
+  for slot in take @slots {
+    match take slot {
+      :scored(scored) => results[scored.island].scored.push(scored)
+      :failed(entry) => results[entry.island].failed.push(entry.candidate)
+      :waiting(_) => panic("a batch only ends when nothing is waiting")
+    }
+  }
+
+  results
 }

@@ -1,7 +1,7 @@
 // Its ids are 10, 11 and 12.
 fn three_wings() -> Batch<Text, F64> {
   var batch = Batch<Text, F64>.new(10)
-  for name in ["delta", "swept", "gull"] { batch.add(name, 0.0) }
+  for name in ["delta", "swept", "gull"] { batch.add(0, name, 0.0) }
   batch
 }
 
@@ -10,7 +10,7 @@ test "a candidate is pending until it's scored or marked failed" {
   expect batch.pending().map(entry => entry.id) == [10, 11, 12]
   batch.score(12, 1.5)
   batch.mark_failed(10)
-  expect batch.pending() == [Entry { id: 11, candidate: "swept", violation: 0.0 }]
+  expect batch.pending() == [Entry { id: 11, island: 0, candidate: "swept", violation: 0.0 }]
   expect batch.waiting == 1
 }
 
@@ -36,7 +36,7 @@ test "an answer for an unknown id is refused, and changes nothing" {
 
 test "a NaN is refused wherever it is in a score, but an infinity isn't" {
   var batch = Batch<Text, (Int, F64)>.new(0)
-  batch.add("delta", 0.0)
+  batch.add(0, "delta", 0.0)
   expect batch.score(0, (1, 0.0 / 0.0)) fails :not_a_number(0)
   expect batch.waiting == 1
   batch.score(0, (1, F64.infinity()))

@@ -69,14 +69,15 @@ pub fn Population.admit(
 
 // Breeds the next batch. An island on which nothing has been scored yet has no members, so it
 // breeds from the candidates that just `failed`, in the hope that some of their children won't.
-pub fn Population.breed<C: Owned + Copy, S: Owned>(edit self, failed: [read C]) -> List<C> {
+pub fn Population.breed<C: Owned + Copy, S: Owned>(edit self, failed: [C]) -> List<C> {
   require not (@members.is_empty() and failed.is_empty())
 
+  var parents = List<read C>()
   if @members.is_empty() {
-    return List.filled_by(@children, _ => breed(@operator, failed, :uniform, edit @rng))
+    for candidate in failed { parents.push(candidate) }
+    return List.filled_by(@children, _ => breed(@operator, parents, :uniform, edit @rng))
   }
 
-  var parents = List<read C>()
   for member in @members { parents.push(member.candidate) }
   List.filled_by(@children, _ => breed(@operator, parents, @selection, edit @rng))
 }

@@ -9,7 +9,7 @@ fn island_of(size: Count, elites: Count) -> Population<Int, Int> {
 }
 
 fn admit_numbers(edit population: Population<Int, Int>, numbers: [Int]) {
-  newcomers = numbers.map(n => Scored { id: n, candidate: n, violation: 0.0, score: n })
+  newcomers = numbers.map(n => Scored { id: n, island: 0, candidate: n, violation: 0.0, score: n })
   population.admit(newcomers, is_lower)
 }
 
@@ -35,7 +35,7 @@ test survivors {
 test "a newcomer wins a tie" {
   var population = island_of(1, 1)
   admit_numbers(edit population, [5])
-  population.admit([Scored { id: 9, candidate: 9, violation: 0.0, score: 5 }], is_lower)
+  population.admit([Scored { id: 9, island: 0, candidate: 9, violation: 0.0, score: 5 }], is_lower)
   expect population.members.map(member => member.id) == [9]
 }
 
@@ -47,8 +47,7 @@ test "the size and the number of children follow from the starters" {
 
 test "failed candidates only breed while there's no member" {
   var population = island_of(3, 1)
-  failed = 7
-  expect population.breed([failed]) == [7, 7, 7]
+  expect population.breed([7]) == [7, 7, 7]
   admit_numbers(edit population, [5])
-  expect population.breed([failed]) == [5, 5, 5]
+  expect population.breed([7]) == [5, 5, 5]
 }

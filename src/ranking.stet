@@ -6,7 +6,15 @@ pub type Id = Int
 // How far a candidate is from meeting its constraints. It's 0 if it meets them all.
 pub type Violation = F64 where it >= 0.0
 
-pub data Scored<C: Owned, S: Owned> { id: Id, candidate: C, violation: Violation, score: S }
+pub data Scored<C: Owned, S: Owned> {
+  id: Id,
+
+  // The position of the island that it was born on.
+  island: Size,
+  candidate: C,
+  violation: Violation,
+  score: S,
+}
 
 pub fn Scored.is_feasible(self) -> Bool { @violation == 0.0 }
 

@@ -1,5 +1,5 @@
 fn scored(violation: Violation, score: Int) -> Scored<Text, Int> {
-  Scored { id: 0, candidate: "wing", violation, score }
+  Scored { id: 0, island: 0, candidate: "wing", violation, score }
 }
 
 fn is_lower(a: Int, b: Int) -> Bool { a < b }
