@@ -5,6 +5,7 @@ pub module
 import random
 import ./src/batch { Batch }
 import ./src/choices
+import ./src/constraint
 import ./src/island { Population }
 import ./src/operator
 import ./src/ranking
@@ -22,6 +23,7 @@ pub type Choices<T: Owned> = choices.Choices<T>
 pub type Selection = selection.Selection
 pub type Probability = operator.Probability
 pub type Operator<C: Owned> = operator.Operator<C>
+pub type Constraint<C: Owned> = constraint.Constraint<C>
 pub type Island<C: Owned> = island.Island<C>
 
 // The two usual comparisons. They work on numbers, and on tuples of them, which compare from the
@@ -50,6 +52,7 @@ Waiting is Shown {
 // Evolves candidates of type C, which the caller gives scores of type S.
 pub type Optimiser<C: Owned + Copy, S: Owned + Copy + Equal> {
   is_better: fn(S, S) -> Bool,
+  constraints: List<Constraint<C>>,
   populations: List<Population<C, S>>,
 
   // The starters are generation 0.
@@ -65,6 +68,7 @@ pub fn Optimiser.new(
   islands: [Island<C>],
   take is_better: fn(S, S) -> Bool,
   seed: i128,
+  take constraints: List<Constraint<C>> = [],
 ) -> Optimiser<C, S> fails SetupError {
   if islands.is_empty() { fail :no_islands }
 
@@ -73,11 +77,19 @@ pub fn Optimiser.new(
     if settings.starters.is_empty() { fail :no_starters(at) }
 
     // Each island has its own random numbers, so that nothing on another one can affect it.
-    populations.push(Population<C, S>.new(settings, random.stream(seed, at)))
-    for starter in settings.starters { first_batch.add(at, starter, 0.0) }
+    var population = Population<C, S>.new(settings, random.stream(seed, at))
+    first_batch.add_all(at, settings.starters, constraints, edit population.rng)
+    populations.push(population)
   }
 
-  Optimiser { is_better, populations, generation: 0, batch: first_batch, earlier_best: none }
+  Optimiser {
+    is_better,
+    constraints,
+    populations,
+    generation: 0,
+    batch: first_batch,
+    earlier_best: none,
+  }
 }
 
 // Returns the candidates of this generation that haven't been answered yet, in order of their ids.
@@ -118,6 +130,7 @@ pub fn Optimiser.advance(edit self) fails Waiting {
   }
 
   for at, edit population in @populations {
-    for child in population.breed(results[at].failed) { @batch.add(at, child, 0.0) }
+    children = population.breed(results[at].failed)
+    @batch.add_all(at, children, @constraints, edit population.rng)
   }
 }

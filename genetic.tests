@@ -103,3 +103,33 @@ test "one island doesn't affect another" {
   run(edit together, 5)
   expect candidates(together)[..3] == candidates(alone)
 }
+
+fn make_even(edit n: Int, edit _rng: Rng) { n -= n.floor_mod(2) }
+fn excess_over(n: Int, limit: Int) -> F64 { F64(n - limit) }
+
+const even_and_at_most_41: List<Constraint<Int>> = [
+  :measure(excess_over(_, 41)),
+  :repair(make_even),
+]
+
+test "starters and children are repaired and measured before they're handed out" {
+  islands = [island_from([31, 45, 59])]
+  var optimiser = Optimiser<Int, Int>.new(islands, lower_is_better, 1, even_and_at_most_41)
+  expect candidates(optimiser) == [30, 44, 58]
+  for _ in 0..20 {
+    for entry in optimiser.pending() {
+      expect entry.candidate % 2 == 0 and entry.violation == F64(max(entry.candidate - 41, 0))
+    }
+
+    run(edit optimiser, 1)
+  }
+}
+
+test "a run that starts out infeasible gives up its best score to become feasible" {
+  islands = [Island { ..island_from([50]), size: 20 }]
+  var optimiser = Optimiser<Int, Int>.new(islands, lower_is_better, 1, even_and_at_most_41)
+  run(edit optimiser, 1)
+  expect optimiser.best() is some(first) and first.score == 0 and not first.is_feasible()
+  run(edit optimiser, 30)
+  expect optimiser.best() is some(last) and last.candidate == 40 and last.is_feasible()
+}

@@ -3,6 +3,8 @@
 // An answer goes in its candidate's own slot, and nothing records when it came. That's why the
 // order in which scores arrive can't affect a run.
 
+import random { Rng }
+import ./constraint { Constraint, enforce }
 import ./ranking { Id, Scored, Violation, outranks }
 
 // A candidate that's handed out to be scored.
@@ -34,7 +36,22 @@ pub fn Batch.new(first_id: Size) -> Batch<C, S> { Batch { first_id, slots: [], w
 
 pub fn Batch.next_id(self) -> Id { @first_id + @slots.size }
 
-pub fn Batch.add(edit self, island: Size, take candidate: C, violation: Violation) {
+// This is the only way into a batch, so no candidate is handed out without being repaired.
+pub fn Batch.add_all(
+  edit self,
+  island: Size,
+  take candidates: List<C>,
+  constraints: [Constraint<C>],
+  edit rng: Rng,
+) {
+  for unrepaired in take candidates {
+    var candidate = unrepaired
+    violation = enforce(constraints, edit candidate, edit rng)
+    @add(island, candidate, violation)
+  }
+}
+
+fn Batch.add(edit self, island: Size, take candidate: C, violation: Violation) {
   @slots.push(:waiting(Entry { id: @next_id(), island, candidate, violation }))
   @waiting += 1
 }

@@ -28,7 +28,7 @@ pub type Population<C: Owned, S: Owned> {
   pub readonly size: Count,
   pub readonly children: Count,
   elites: Count,
-  rng: Rng,
+  pub rng: Rng,
 
   // The best comes first.
   pub readonly members: List<Scored<C, S>>,
