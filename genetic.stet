@@ -7,6 +7,7 @@ import ./src/batch { Batch }
 import ./src/choices
 import ./src/constraint
 import ./src/island { Population }
+import ./src/migration as migrations
 import ./src/operator
 import ./src/ranking
 import ./src/selection
@@ -25,19 +26,23 @@ pub type Probability = operator.Probability
 pub type Operator<C: Owned> = operator.Operator<C>
 pub type Constraint<C: Owned> = constraint.Constraint<C>
 pub type Island<C: Owned> = island.Island<C>
+pub type Migration = migrations.Migration
+pub type Pattern = migrations.Pattern
+pub type Route = migrations.Route
 
 // The two usual comparisons. They work on numbers, and on tuples of them, which compare from the
 // left.
 pub fn lower_is_better<S: Ordered>(a: S, b: S) -> Bool { a < b }
 pub fn higher_is_better<S: Ordered>(a: S, b: S) -> Bool { a > b }
 
-pub type SetupError = no_islands | no_starters(Size)
+pub type SetupError = no_islands | no_starters(Size) | unknown_island(Size)
 
 SetupError is Shown {
   fn text(self) -> Text {
     match self {
       :no_islands => "an optimiser needs at least one island"
       :no_starters(at) => "island {at} has no starting candidates"
+      :unknown_island(at) => "a migration route names island {at}, which doesn't exist"
     }
   }
 }
@@ -54,6 +59,8 @@ pub type Optimiser<C: Owned + Copy, S: Owned + Copy + Equal> {
   is_better: fn(S, S) -> Bool,
   constraints: List<Constraint<C>>,
   populations: List<Population<C, S>>,
+  migration: Migration,
+  migration_rng: Rng,
 
   // The starters are generation 0.
   pub readonly generation: Size,
@@ -69,15 +76,19 @@ pub fn Optimiser.new(
   take is_better: fn(S, S) -> Bool,
   seed: i128,
   take constraints: List<Constraint<C>> = [],
+  take migration: Migration = Migration {},
 ) -> Optimiser<C, S> fails SetupError {
   if islands.is_empty() { fail :no_islands }
+  if migrations.unknown_island(migration.pattern, islands.size) is some(at) {
+    fail :unknown_island(at)
+  }
 
   var populations = List<Population<C, S>>(), first_batch = Batch<C, S>.new(0)
   for at, settings in islands {
     if settings.starters.is_empty() { fail :no_starters(at) }
 
     // Each island has its own random numbers, so that nothing on another one can affect it.
-    var population = Population<C, S>.new(settings, random.stream(seed, at))
+    var population = Population<C, S>.new(settings, random.stream(seed, at + 1))
     first_batch.add_all(at, settings.starters, constraints, edit population.rng)
     populations.push(population)
   }
@@ -86,6 +97,8 @@ pub fn Optimiser.new(
     is_better,
     constraints,
     populations,
+    migration,
+    migration_rng: random.stream(seed, 0),
     generation: 0,
     batch: first_batch,
     earlier_best: none,
@@ -116,7 +129,7 @@ pub fn Optimiser.members(self, island: Size) -> [Scored<C, S>] {
 
 pub fn Optimiser.island_count(self) -> Size { @populations.size }
 
-// Ends this generation, and breeds the next.
+// Ends this generation, moves migrants if it's time to, and breeds the next.
 pub fn Optimiser.advance(edit self) fails Waiting {
   if @batch.waiting > 0 { fail Waiting { count: @batch.waiting } }
 
@@ -127,6 +140,10 @@ pub fn Optimiser.advance(edit self) fails Waiting {
 
   for at, edit population in @populations {
     population.admit(replace(edit results[at].scored, []), @is_better)
+  }
+
+  if @generation % @migration.interval == 0 {
+    migrations.migrate(@migration, edit @populations, @is_better, edit @migration_rng)
   }
 
   for at, edit population in @populations {

@@ -96,7 +96,7 @@ test "the seed decides the run" {
   expect runs[0] == runs[1] and runs[0] != runs[2]
 }
 
-test "one island doesn't affect another" {
+test "one island doesn't affect another before they exchange migrants" {
   var alone = start([island_from([0, 10, 20])])
   var together = start([island_from([0, 10, 20]), island_from([50, 50])])
   run(edit alone, 5)
@@ -132,4 +132,24 @@ test "a run that starts out infeasible gives up its best score to become feasibl
   expect optimiser.best() is some(first) and first.score == 0 and not first.is_feasible()
   run(edit optimiser, 30)
   expect optimiser.best() is some(last) and last.candidate == 40 and last.is_feasible()
+}
+
+test "migrants move only when the interval is up, and then breed" {
+  // Nothing changes these candidates, so a 50 can only reach the second island by migration.
+  islands = [50, 0].map(n => Island<Int> { starters: [n], operator: :sequence([]) })
+  migration = Migration { interval: 3 }
+  var optimiser = Optimiser<Int, Int>.new(islands, lower_is_better, 1, migration: migration)
+  run(edit optimiser, 2)
+  expect candidates(optimiser) == [50, 0]
+  run(edit optimiser, 1)
+  expect candidates(optimiser) == [50, 50]
+  expect optimiser.members(1)[0].island == 0
+}
+
+test "a route has to join islands that exist" {
+  islands = [island_from([1]), island_from([2])]
+  migration = Migration { pattern: :routes([(0, 2)]) }
+  expect Optimiser<Int, Int>.new(islands, lower_is_better, 1, [], migration) fails :unknown_island(
+    2
+  )
 }

@@ -1,0 +1,75 @@
+// Sends copies of each island's best members to other islands.
+
+import random { Rng }
+import ./island { Population }
+import ./ranking { Id, Scored }
+import ./selection { Count }
+
+// The positions of the island that sends migrants and the one that receives them.
+pub type Route = (Size, Size)
+
+pub type Pattern =
+  // Each island sends to the next, and the last to the first.
+  | ring
+  | all_to_all
+  // Each island sends to one other, which is drawn afresh each time.
+  | random
+  | routes(List<Route>)
+
+pub data Migration {
+  pattern: Pattern = :ring,
+
+  // Migrants move each time that this many generations have ended.
+  interval: Count = 10,
+
+  // How many of an island's best are sent along each route. With 0, the islands never mix.
+  migrants: Size = 1,
+}
+
+// Returns an island that the pattern names, but that isn't one of the `island_count`.
+pub fn unknown_island(pattern: Pattern, island_count: Size) -> Size? {
+  :routes(routes) = pattern else return none
+  routes.map(((from, to)) => max(from, to)).first_where(island => island >= island_count)
+}
+
+fn routes_of(pattern: Pattern, island_count: Size, edit rng: Rng) -> List<Route> {
+  var routes = List<Route>()
+  if island_count < 2 { return routes }
+
+  match pattern {
+    :ring => for from in 0..island_count { routes.push((from, (from + 1) % island_count)) }
+    :all_to_all => for from in 0..island_count {
+      for to in 0..island_count {
+        if to != from { routes.push((from, to)) }
+      }
+    }
+    :random => for from in 0..island_count {
+      routes.push((from, (from + rng.between(1, island_count - 1)) % island_count))
+    }
+    :routes(listed) => routes.extend(listed)
+  }
+
+  routes
+}
+
+pub fn migrate<C: Owned + Copy, S: Owned + Copy>(
+  migration: Migration,
+  edit populations: [Population<C, S>],
+  is_better: fn(S, S) -> Bool,
+  edit rng: Rng,
+) {
+  // All of the migrants leave before any arrive, so none travels two routes at once.
+  var arrivals = List.filled_by(populations.size, _ => List<Scored<C, S>>())
+  var present =
+    populations.map(population => Set<Id>.of(population.members.map(member => member.id)))
+  for (from, to) in routes_of(migration.pattern, populations.size, edit rng) {
+    for migrant in populations[from].members.first_items(migration.migrants) {
+      // Otherwise a long-lived member would fill an island with copies of itself.
+      if present[to].has(migrant.id) { continue }
+      present[to].add(migrant.id)
+      arrivals[to].push(migrant)
+    }
+  }
+
+  for at, newcomers in take arrivals { populations[at].admit(newcomers, is_better) }
+}
