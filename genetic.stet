@@ -116,6 +116,21 @@ pub fn Optimiser.score(edit self, id: Id, take score: S) fails Refusal { @batch.
 // Says that a candidate won't get a score, so that its generation can end without one.
 pub fn Optimiser.mark_failed(edit self, id: Id) fails Refusal { @batch.mark_failed(id) }
 
+// Scores the pending candidates one by one, and marks failed those for which `evaluate` returns
+// none. If it fails part of the way through, the answers so far stand, and the rest stay pending.
+pub fn Optimiser.score_pending<C: Owned + Copy, S: Owned + Copy + Equal, E>(
+  edit self,
+  evaluate: fn(C) -> S? fails E,
+) fails E | Refusal {
+  for entry in @pending() {
+    if evaluate(entry.candidate) is some(score) {
+      @score(entry.id, score)
+    } else {
+      @mark_failed(entry.id)
+    }
+  }
+}
+
 // Returns the best candidate that has been scored so far, even in a generation that hasn't ended.
 // It looks at the whole of the current batch.
 pub fn Optimiser.best(self) -> Scored<C, S>? { @batch.best(@earlier_best, @is_better) }

@@ -15,7 +15,7 @@ fn start(islands: [Island<Int>], seed: Int = 1) -> Optimiser<Int, Int> {
 // Scores each candidate by its distance from 50.
 fn run(edit optimiser: Optimiser<Int, Int>, generations: Int) {
   for _ in 0..generations {
-    for entry in optimiser.pending() { optimiser.score(entry.id, (entry.candidate - 50).abs()) }
+    optimiser.score_pending(n => (n - 50).abs())
     optimiser.advance()
   }
 }
@@ -152,4 +152,19 @@ test "a route has to join islands that exist" {
   expect Optimiser<Int, Int>.new(islands, lower_is_better, 1, [], migration) fails :unknown_island(
     2
   )
+}
+
+data Crashed {}
+
+test "scoring can be resumed after the scorer fails" {
+  var optimiser = start([island_from([1, 2, 3, 4])])
+  expect optimiser.score_pending(n => match n {
+    1 => none
+    3 => fail Crashed {}
+    else => n
+  }) fails Crashed {}
+
+  expect candidates(optimiser) == [3, 4] and optimiser.best()?.candidate == 2
+  optimiser.score_pending(n => -n)
+  expect optimiser.waiting() == 0 and optimiser.best()?.candidate == 4
 }
