@@ -40,6 +40,9 @@ fn apply<C: Owned>(
 ) {
   require not parents.is_empty()
 
+  claim terminates
+
+  // allow(deep-input): it only goes as deep as the caller has nested their operators.
   match operator {
     :crossover(cross) => {
       mate = parents[pick(selection, parents.size, edit rng)]

@@ -23,7 +23,9 @@ pub type Selection =
 // Returns the rank of one of `count` members, where the best has rank 0.
 pub fn pick(selection: Selection, count: Count, edit rng: Rng) -> Int {
   claim 0 <= result < count
+  claim terminates
 
+  // allow(deep-input): it only goes as deep as the caller has nested their schemes.
   match selection {
     :uniform => rng.below(count)
     :tournament(size) => {
