@@ -106,15 +106,32 @@ pub fn Optimiser.new(
 }
 
 // Returns the candidates of this generation that haven't been answered yet, in order of their ids.
-pub fn Optimiser.pending(self) -> List<Entry<C>> { @batch.pending() }
+pub fn Optimiser.pending(self) -> List<Entry<C>> {
+  claim result.size == @waiting()
+  claim every id: Id { result.any(entry => entry.id == id) == @is_pending(id) }
+
+  @batch.pending()
+}
 
 // How many candidates are pending.
 pub fn Optimiser.waiting(self) -> Size { @batch.waiting }
 
-pub fn Optimiser.score(edit self, id: Id, take score: S) fails Refusal { @batch.score(id, score) }
+pub fn Optimiser.score(edit self, id: Id, take score: S) fails Refusal {
+  claim succeeds == ((old self).is_pending(id) and old score == old score)
+  claim if fails { identical(self, old self) }
+  claim if succeeds { @is_answered_since(old self, id) }
+
+  @batch.score(id, score)
+}
 
 // Says that a candidate won't get a score, so that its generation can end without one.
-pub fn Optimiser.mark_failed(edit self, id: Id) fails Refusal { @batch.mark_failed(id) }
+pub fn Optimiser.mark_failed(edit self, id: Id) fails Refusal {
+  claim succeeds == (old self).is_pending(id)
+  claim if fails { identical(self, old self) }
+  claim if succeeds { @is_answered_since(old self, id) }
+
+  @batch.mark_failed(id)
+}
 
 // Scores the pending candidates one by one, and marks failed those for which `evaluate` returns
 // none. If it fails part of the way through, the answers so far stand, and the rest stay pending.
@@ -146,6 +163,16 @@ pub fn Optimiser.island_count(self) -> Size { @populations.size }
 
 // Ends this generation, moves migrants if it's time to, and breeds the next.
 pub fn Optimiser.advance(edit self) fails Waiting {
+  claim fails == ((old self).waiting() > 0)
+  claim if fails { identical(self, old self) } else { @generation == old @generation + 1 }
+
+  // So a late score can't be taken for that of a new candidate.
+  claim if succeeds {
+    every id: Id {
+      if @is_pending(id) { id >= (old @batch).next_id() }
+    }
+  }
+
   if @batch.waiting > 0 { fail Waiting { count: @batch.waiting } }
 
   @earlier_best = @best()
@@ -164,5 +191,16 @@ pub fn Optimiser.advance(edit self) fails Waiting {
   for at, edit population in @populations {
     children = population.breed(results[at].failed)
     @batch.add_all(at, children, @constraints, edit population.rng)
+  }
+}
+
+// The claims above are written in terms of these definitions.
+
+pub spec fn Optimiser.is_pending(self, id: Id) -> Bool { @batch.is_waiting_for(id) }
+
+// Whether `id` is no longer pending, and every other candidate that was pending `before` still is.
+spec fn Optimiser.is_answered_since(self, before: Optimiser<C, S>, id: Id) -> Bool {
+  @generation == before.generation and every other: Id {
+    @is_pending(other) == (other != id and before.is_pending(other))
   }
 }

@@ -31,6 +31,9 @@ pub type Batch<C: Owned, S: Owned> {
   pub readonly waiting: Size,
 }
   claim @waiting == @slots.count(slot => slot is :waiting(_))
+  claim every at, slot in @slots {
+    if slot is :waiting(entry) { entry.id == @first_id + at }
+  }
 
 pub fn Batch.new(first_id: Size) -> Batch<C, S> { Batch { first_id, slots: [], waiting: 0 } }
 
@@ -57,6 +60,9 @@ fn Batch.add(edit self, island: Size, take candidate: C, violation: Violation) {
 }
 
 pub fn Batch.pending<C: Owned + Copy, S: Owned>(self) -> List<Entry<C>> {
+  claim result.size == @waiting
+  claim every id: Id { result.any(entry => entry.id == id) == @is_waiting_for(id) }
+
   @slots.filter_map(slot => if slot is :waiting(entry) { entry } else { none })
 }
 
@@ -118,4 +124,8 @@ pub fn Batch.into_results(take self, island_count: Size) -> List<Results<C, S>> 
   }
 
   results
+}
+
+pub spec fn Batch.is_waiting_for(self, id: Id) -> Bool {
+  @first_id <= id < @first_id + @slots.size and @slots[id - @first_id] is :waiting(_)
 }
