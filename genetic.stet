@@ -78,6 +78,8 @@ pub fn Optimiser.new(
   take constraints: List<Constraint<C>> = [],
   take migration: Migration = Migration {},
 ) -> Optimiser<C, S> fails SetupError {
+  claim if succeeds { identical(result.is_better, old is_better) }
+
   if islands.is_empty() { fail :no_islands }
   if migrations.unknown_island(migration.pattern, islands.size) is some(at) {
     fail :unknown_island(at)
@@ -120,6 +122,18 @@ pub fn Optimiser.score(edit self, id: Id, take score: S) fails Refusal {
   claim succeeds == ((old self).is_pending(id) and old score == old score)
   claim if fails { identical(self, old self) }
   claim if succeeds { @is_answered_since(old self, id) }
+  claim @keeps_scores_of(old self)
+  claim every entry in (old self).pending() {
+    if succeeds and entry.id == id {
+      @batch.has_scored(Scored {
+        id,
+        island: entry.island,
+        candidate: entry.candidate,
+        violation: entry.violation,
+        score: old score,
+      })
+    }
+  }
 
   @batch.score(id, score)
 }
@@ -129,6 +143,7 @@ pub fn Optimiser.mark_failed(edit self, id: Id) fails Refusal {
   claim succeeds == (old self).is_pending(id)
   claim if fails { identical(self, old self) }
   claim if succeeds { @is_answered_since(old self, id) }
+  claim @keeps_scores_of(old self)
 
   @batch.mark_failed(id)
 }
@@ -150,7 +165,15 @@ pub fn Optimiser.score_pending<C: Owned + Copy, S: Owned + Copy + Equal, E>(
 
 // Returns the best candidate that has been scored so far, even in a generation that hasn't ended.
 // It looks at the whole of the current batch.
-pub fn Optimiser.best(self) -> Scored<C, S>? { @batch.best(@earlier_best, @is_better) }
+pub fn Optimiser.best(self) -> Scored<C, S>? {
+  claim if @has_consistent_order() {
+    every rival: Scored<C, S> {
+      if @has_counted(rival) { ranking.is_as_good(result, rival, @is_better) }
+    }
+  }
+
+  @batch.best(@earlier_best, @is_better)
+}
 
 // Returns an island's members, best first. They only change when a generation ends.
 pub fn Optimiser.members(self, island: Size) -> [Scored<C, S>] {
@@ -165,6 +188,8 @@ pub fn Optimiser.island_count(self) -> Size { @populations.size }
 pub fn Optimiser.advance(edit self) fails Waiting {
   claim fails == ((old self).waiting() > 0)
   claim if fails { identical(self, old self) } else { @generation == old @generation + 1 }
+  claim @forgets_nothing_since(old self)
+  claim identical(@best(), (old self).best())
 
   // So a late score can't be taken for that of a new candidate.
   claim if succeeds {
@@ -189,6 +214,8 @@ pub fn Optimiser.advance(edit self) fails Waiting {
   }
 
   for at, edit population in @populations {
+    invariant @batch.is_untouched()
+
     children = population.breed(results[at].failed)
     @batch.add_all(at, children, @constraints, edit population.rng)
   }
@@ -202,5 +229,27 @@ pub spec fn Optimiser.is_pending(self, id: Id) -> Bool { @batch.is_waiting_for(i
 spec fn Optimiser.is_answered_since(self, before: Optimiser<C, S>, id: Id) -> Bool {
   @generation == before.generation and every other: Id {
     @is_pending(other) == (other != id and before.is_pending(other))
+  }
+}
+
+pub spec fn Optimiser.prefers(self, a: S, b: S) -> Bool { @is_better(a, b) }
+
+pub spec fn Optimiser.has_consistent_order(self) -> Bool { ranking.is_transitive(@is_better) }
+
+// Whether `best` takes account of this candidate, because it's either in the current batch or no
+// better than the best of the earlier ones.
+pub spec fn Optimiser.has_counted(self, scored: Scored<C, S>) -> Bool {
+  @batch.has_scored(scored) or ranking.is_as_good(@earlier_best, scored, @is_better)
+}
+
+spec fn Optimiser.keeps_scores_of(self, before: Optimiser<C, S>) -> Bool {
+  identical(self, Optimiser { ..before, batch: @batch }) and every scored: Scored<C, S> {
+    not before.batch.has_scored(scored) or @batch.has_scored(scored)
+  }
+}
+
+spec fn Optimiser.forgets_nothing_since(self, before: Optimiser<C, S>) -> Bool {
+  identical(@is_better, before.is_better) and every scored: Scored<C, S> {
+    not (before.has_consistent_order() and before.has_counted(scored)) or @has_counted(scored)
   }
 }

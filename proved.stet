@@ -1,6 +1,6 @@
 // Laws about several calls. This file is only here for its proofs, and users can't import it.
 
-import ./genetic { Id, Optimiser }
+import ./genetic { Entry, Id, Optimiser, Scored }
 
 // A score, or none for a failure.
 pub data Answer { id: Id, score: Int? }
@@ -29,4 +29,61 @@ pub fn order_is_ignored(start: Optimiser<Text, Int>, a: Answer, b: Answer) -> Pr
   _ = give(edit other, b)
   _ = give(edit other, a)
   proof_only(identical(one, other))
+}
+
+pub type Step = answer(Answer) | advance
+
+// Once a candidate is scored, there's a best that's at least as good, whatever happens next.
+pub fn best_is_never_lost(
+  edit optimiser: Optimiser<Text, Int>,
+  at: Size,
+  score: Int,
+  steps: [Step],
+) {
+  proved require optimiser.has_consistent_order() and at < optimiser.waiting()
+
+  spec start = old optimiser
+  spec own_violation = start.pending()[at].violation
+
+  claim succeeds
+  claim optimiser.best() is some(best)
+    and best.violation <= own_violation
+    and (best.violation < own_violation
+      or start.prefers(best.score, score)
+      or not start.prefers(score, best.score))
+
+  entries = optimiser.pending()
+  Entry { id, island, candidate, violation } = entries[at]
+  optimiser.score(id, score)
+  spec scored = Scored { id, island, candidate, violation, score }
+  for step in steps {
+    invariant optimiser.has_counted(scored) and optimiser.has_consistent_order()
+
+    match step {
+      :answer(answer) => _ = give(edit optimiser, answer)
+      :advance => optimiser.advance() catch _ { continue }
+    }
+  }
+}
+
+// A proof covers the comparisons that the package stores, so this stores both of the stock ones.
+pub fn stock_orders_are_consistent(
+  island: genetic.Island<Text>,
+  is_lower_better: Bool,
+) -> Optimiser<Text, Int> {
+  claim succeeds == not island.starters.is_empty()
+  claim if succeeds { result.has_consistent_order() }
+  claim if succeeds {
+    every a: Int {
+      every b: Int {
+        result.prefers(a, b) == if is_lower_better { a < b } else { a > b }
+      }
+    }
+  }
+
+  if is_lower_better {
+    Optimiser<Text, Int>.new([island], genetic.lower_is_better, 1)
+  } else {
+    Optimiser<Text, Int>.new([island], genetic.higher_is_better, 1)
+  }
 }

@@ -5,7 +5,7 @@
 
 import random { Rng }
 import ./constraint { Constraint, enforce }
-import ./ranking { Id, Scored, Violation, outranks }
+import ./ranking { Id, Scored, Violation, is_as_good, is_transitive, outranks }
 
 // A candidate that's handed out to be scored.
 pub data Entry<C: Owned> { id: Id, island: Size, candidate: C, violation: Violation }
@@ -47,6 +47,8 @@ pub fn Batch.add_all(
   constraints: [Constraint<C>],
   edit rng: Rng,
 ) {
+  claim if (old self).is_untouched() { @is_untouched() }
+
   for unrepaired in take candidates {
     var candidate = unrepaired
     violation = enforce(constraints, edit candidate, edit rng)
@@ -100,8 +102,27 @@ pub fn Batch.best<C: Owned + Copy, S: Owned + Copy>(
   earlier: Scored<C, S>?,
   is_better: fn(S, S) -> Bool,
 ) -> Scored<C, S>? {
+  claim if @is_untouched() { identical(result, earlier) }
+  claim identical(result, earlier) or (result is some(found) and @has_scored(found))
+  claim if is_transitive(is_better) {
+    every rival: Scored<C, S> {
+      if is_as_good(earlier, rival, is_better) or @has_scored(rival) {
+        is_as_good(result, rival, is_better)
+      }
+    }
+  }
+
   var best = copy earlier
-  for slot in @slots {
+  for at, slot in @slots {
+    invariant identical(best, earlier) or (best is some(found) and @has_scored(found))
+    invariant if is_transitive(is_better) {
+      every rival: Scored<C, S> {
+        if is_as_good(earlier, rival, is_better) or holds(@slots[..at], rival) {
+          is_as_good(best, rival, is_better)
+        }
+      }
+    }
+
     :scored(scored) = slot else continue
     if best is some(leader) and not outranks(scored, leader, is_better) { continue }
     best = scored
@@ -128,4 +149,14 @@ pub fn Batch.into_results(take self, island_count: Size) -> List<Results<C, S>> 
 
 pub spec fn Batch.is_waiting_for(self, id: Id) -> Bool {
   @first_id <= id < @first_id + @slots.size and @slots[id - @first_id] is :waiting(_)
+}
+
+pub spec fn Batch.is_untouched(self) -> Bool {
+  every slot in @slots { slot is :waiting(_) }
+}
+
+pub spec fn Batch.has_scored(self, scored: Scored<C, S>) -> Bool { holds(@slots, scored) }
+
+spec fn holds<C: Owned, S: Owned>(slots: [Slot<C, S>], scored: Scored<C, S>) -> Bool {
+  any slot in slots { slot is :scored(held) and identical(held, scored) }
 }

@@ -32,3 +32,29 @@ pub fn outranks<C: Owned, S: Owned>(
   // Asking both ways makes a comparison that's written with <= see ties as one with < does.
   is_better(a.score, b.score) and not is_better(b.score, a.score)
 }
+
+// Whether a comparison has no circles: if a beats b and b beats c, then a beats c.
+pub spec fn is_transitive<S: Owned>(is_better: fn(S, S) -> Bool) -> Bool {
+  every a: S {
+    every b: S {
+      every c: S {
+        if is_better(a, b) and is_better(b, c) { is_better(a, c) }
+      }
+    }
+  }
+}
+
+// Whether there's a `best`, and it's no worse than `rival`. It doesn't call `outranks`, so that a
+// slip there would break the claims that use this.
+pub spec fn is_as_good<C: Owned, S: Owned>(
+  best: Scored<C, S>?,
+  rival: Scored<C, S>,
+  is_better: fn(S, S) -> Bool,
+) -> Bool {
+  leader = best else return false
+  if leader.violation == rival.violation {
+    is_better(leader.score, rival.score) or not is_better(rival.score, leader.score)
+  } else {
+    leader.violation < rival.violation
+  }
+}
