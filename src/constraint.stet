@@ -16,6 +16,9 @@ pub fn enforce<C: Owned>(
   edit candidate: C,
   edit rng: Rng,
 ) -> Violation {
+  // The candidate counts as feasible exactly when, as it's left, it meets every measure.
+  claim (result == 0.0) == every constraint in constraints { is_met(constraint, candidate) }
+
   for constraint in constraints {
     if constraint is :repair(repair) { repair(edit candidate, edit rng) }
   }
@@ -24,8 +27,12 @@ pub fn enforce<C: Owned>(
 }
 
 fn total_violation<C: Owned>(constraints: [Constraint<C>], candidate: C) -> Violation {
+  claim (result == 0.0) == every constraint in constraints { is_met(constraint, candidate) }
+
   var total: Violation = 0.0
-  for constraint in constraints {
+  for at, constraint in constraints {
+    invariant (total == 0.0) == every done in constraints[..at] { is_met(done, candidate) }
+
     :measure(measure) = constraint else continue
     amount = measure(candidate)
 
@@ -37,4 +44,11 @@ fn total_violation<C: Owned>(constraints: [Constraint<C>], candidate: C) -> Viol
   }
 
   total
+}
+
+spec fn is_met<C: Owned>(constraint: Constraint<C>, candidate: C) -> Bool {
+  match constraint {
+    :repair(_) => true
+    :measure(measure) => measure(candidate) <= 0.0
+  }
 }
