@@ -185,7 +185,7 @@ pub fn Optimiser.members(self, island: Size) -> [Scored<C, S>] {
 pub fn Optimiser.island_count(self) -> Size { @populations.size }
 
 // Ends this generation, moves migrants if it's time to, and breeds the next.
-pub fn Optimiser.advance(edit self) fails Waiting {
+pub fn Optimiser.advance(edit self) fails Waiting uses nothing {
   claim fails == ((old self).waiting() > 0)
   claim if fails { identical(self, old self) } else { @generation == old @generation + 1 }
   claim @forgets_nothing_since(old self)

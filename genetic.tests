@@ -168,3 +168,6 @@ test "scoring can be resumed after the scorer fails" {
   optimiser.score_pending(n => -n)
   expect optimiser.waiting() == 0 and optimiser.best()?.candidate == 4
 }
+
+expect "{Waiting { count: 1 }}" == "still waiting for 1 score"
+expect "{SetupError.no_starters(2)}" == "island 2 has no starting candidates"
