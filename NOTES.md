@@ -11,4 +11,16 @@
 4. A candidate that breaks a constraint never ranks above one that doesn't, however good its score.
 5. A repeated score, or one for an unknown candidate, is refused and changes nothing.
 6. Every candidate that I'm handed has been through my repairs, and its violation is that of the repaired candidate.
-7. Islands only mix by migration, and migration never costs an island its best.
+7. Islands only mix by migration, and migration never leaves an island with a worse best.
+
+## Other rules that a user would notice
+- If several candidates tie for the best, `best()` is the one with the lowest id. On an island, a newcomer wins a tie, so that a population can cross a plateau.
+- A candidate that's marked failed has been answered, so a later score for it is refused as repeated.
+- Failed candidates don't breed, unless their island has no scored member at all. It then breeds from its last batch, with every candidate equally likely.
+- Infeasible candidates are handed out and scored like any other. So are children that equal an earlier candidate.
+- Members are never scored again, so a lucky noisy score stands.
+- A measure that returns NaN counts as an infinite violation.
+- Migrants move after the generation's children have been admitted, and before the next are bred. They all leave before any arrive, and an island that already has one doesn't get it twice.
+- A candidate's `island` is where it was born, even after it migrates.
+- A copy of an optimiser carries on exactly as the original would.
+- Only the low 64 bits of the seed count. `reals.gaussian` uses `Rng.normal`, whose last digits may change from one release of Stet to the next.
