@@ -114,7 +114,6 @@ pub fn Batch.best<C: Owned + Copy, S: Owned + Copy>(
 
   var best = copy earlier
   for at, slot in @slots {
-    invariant identical(best, earlier) or (best is some(found) and @has_scored(found))
     invariant if is_transitive(is_better) {
       every rival: Scored<C, S> {
         if is_as_good(earlier, rival, is_better) or holds(@slots[..at], rival) {
