@@ -104,6 +104,59 @@ test "one island doesn't affect another before they exchange migrants" {
   expect candidates(together)[..3] == candidates(alone)
 }
 
+fn redraw(edit n: Int, edit rng: Rng) { n = rng.below(1_000_000_000) }
+
+test "no two islands share their random numbers, even under neighbouring seeds" {
+  islands = List.filled(3, Island<Int> { starters: [0], operator: :mutation(redraw) })
+  var drawn = Set<Int>()
+  for seed in 0..3 {
+    var optimiser = start(islands, seed)
+    for _ in 0..4 {
+      run(edit optimiser, 1)
+      drawn.extend(candidates(optimiser))
+    }
+  }
+
+  expect drawn.size == 3 * 3 * 4
+}
+
+test "each island breeds its own number of children, and keeps its own number of members" {
+  plain = island_from([1, 2, 3])
+  var optimiser = start([
+    plain,
+    Island { ..plain, size: 5 },
+    Island { ..plain, children: 1 },
+    Island { ..plain, size: 2, children: 7 },
+  ])
+
+  for _ in 0..3 {
+    run(edit optimiser, 1)
+    born = [0, 1, 2, 3].map(at => optimiser.pending().count(entry => entry.island == at))
+    expect born == [3, 5, 1, 7]
+  }
+
+  expect [0, 1, 2, 3].map(at => optimiser.members(at).size) == [3, 5, 3, 2]
+}
+
+fn pick_rank(_count: Int, edit _rng: Rng, rank: Int) -> Int { rank }
+fn note_mate(edit n: Int, mate: Int, edit _rng: Rng) { n = n * 100 + mate }
+
+test "each island picks parents and mates by its own selection" {
+  var optimiser = start([2, 0, 1].map(rank => Island<Int> {
+    starters: [52, 50, 51],
+    operator: :crossover(note_mate),
+    selection: :custom(pick_rank(_, _, rank)),
+  }))
+
+  run(edit optimiser, 1)
+  expect candidates(optimiser) == [5252, 5252, 5252, 5050, 5050, 5050, 5151, 5151, 5151]
+}
+
+test "by default, an island has one elite and holds tournaments of 2" {
+  island = island_from([1])
+  expect island.elites == 1 and island.selection is :tournament(2)
+}
+
 fn make_even(edit n: Int, edit _rng: Rng) { n -= n.floor_mod(2) }
 fn excess_over(n: Int, limit: Int) -> F64 { F64(n - limit) }
 
@@ -144,6 +197,66 @@ test "migrants move only when the interval is up, and then breed" {
   run(edit optimiser, 1)
   expect candidates(optimiser) == [50, 50]
   expect optimiser.members(1)[0].island == 0
+}
+
+// Islands that each keep one member, and breed one copy of it.
+fn cloning_islands(count: Size) -> List<Island<Int>> {
+  List.filled_by(count, at => Island<Int> { starters: [at], operator: :sequence([]) })
+}
+
+// Ends a generation, and returns where each island's best was born. A later generation scores
+// better than an earlier one, and within it so does an earlier island.
+fn origins_after_one(edit optimiser: Optimiser<Int, Int>) -> List<Int> {
+  for entry in optimiser.pending() {
+    optimiser.score(entry.id, entry.island - 100 * optimiser.generation)
+  }
+
+  optimiser.advance()
+  List.filled_by(optimiser.island_count(), at => Int(optimiser.members(at)[0].island))
+}
+
+// Returns the generations up to 30 that began with a migrant on the second island.
+fn arrivals(take migration: Migration) -> List<Int> {
+  var optimiser = Optimiser<Int, Int>.new(cloning_islands(2), lower_is_better, 1, [], migration)
+  var generations = List<Int>()
+  for generation in 1..=30 {
+    if origins_after_one(edit optimiser)[1] == 0 { generations.push(generation) }
+  }
+
+  generations
+}
+
+test "migrants move every time that the interval is up" {
+  expect arrivals(Migration { interval: 7 }) == [7, 14, 21, 28]
+  expect arrivals(Migration { interval: 1 }).size == 30
+  expect arrivals(Migration { interval: 1, migrants: 0 }).is_empty()
+}
+
+test "by default, one migrant goes round a ring every ten generations" {
+  var optimiser = start([0, 1, 2].map(at => Island { ..island_from([at, at, at]), elites: 3 }))
+  for generation in 1..=10 {
+    _ = origins_after_one(edit optimiser)
+    visitors = [0, 1, 2].map(at => {
+      optimiser.members(at).filter(member => member.island != at).map(member => member.island)
+    })
+
+    // The last island's migrant is worse than all of the first island's elites.
+    expect visitors == if generation < 10 { [[], [], []] } else { [[], [0], [1]] }
+  }
+
+  expect arrivals(Migration {}) == [10, 20, 30]
+}
+
+test "random routes follow the seed, and are drawn afresh each time" {
+  migration = Migration { pattern: :random, interval: 1 }
+  runs = [1, 1, 2].map(seed => {
+    islands = cloning_islands(5)
+    var optimiser = Optimiser<Int, Int>.new(islands, lower_is_better, seed, [], migration)
+    List.filled_by(10, _ => origins_after_one(edit optimiser))
+  })
+
+  expect runs[0] == runs[1] and runs[0] != runs[2]
+  expect runs[0].any(origins => origins != runs[0][0])
 }
 
 test "a route has to join islands that exist" {
