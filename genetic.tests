@@ -267,6 +267,37 @@ test "a route has to join islands that exist" {
   )
 }
 
+fn dominates(a: (Int, Int), b: (Int, Int)) -> Bool { a.0 <= b.0 and a.1 <= b.1 and a != b }
+
+// Dominance isn't a consistent order, since (9, 0) ties with (1, 1) and with (5, 5), which don't
+// tie with each other. So an island may drop its best, but `best` mustn't.
+test "the best is kept under dominance, though an island can't be ranked by it" {
+  var scores: List<(Int, Int)> = [(5, 5), (9, 0), (1, 1)]
+  scores.swap(0, each(0..3))
+  scores.swap(1, each(1..3))
+  islands = [Island { ..island_from([0, 1, 2]), size: 2 }]
+  var optimiser = Optimiser<Int, (Int, Int)>.new(islands, dominates, 1)
+  optimiser.score_pending(at => scores[at])
+  for _ in 0..3 {
+    expect optimiser.best() is some(best) and not scores.any(score => dominates(score, best.score))
+    optimiser.advance()
+    expect optimiser.members(0).size == 2
+    optimiser.score_pending(_ => (7, 7))
+  }
+}
+
+test "a NaN never gets in among the scores that a stock order has to rank" {
+  islands = [Island { ..island_from([0, 1, 2]), size: 2 }]
+  var optimiser = Optimiser<Int, F64>.new(islands, lower_is_better, 1)
+  optimiser.score(0, 5.0)
+  expect optimiser.score(1, 0.0 / 0.0) fails :not_a_number(1)
+  expect optimiser.score_pending(_ => 0.0 / 0.0) fails :not_a_number(1)
+  optimiser.score(2, -F64.infinity())
+  optimiser.score(1, F64.infinity())
+  optimiser.advance()
+  expect optimiser.members(0).map(member => member.id) == [2, 0]
+}
+
 data Crashed {}
 
 test "scoring can be resumed after the scorer fails" {

@@ -1,6 +1,6 @@
 // Whole runs, seen from outside the package, with every feature in use at once.
 
-import genetic { Entry, Island, Migration, Optimiser, Rng, Scored }
+import genetic { Entry, Island, Migration, Optimiser, Rng, Route, Scored }
 import random
 import tasks
 
@@ -20,8 +20,13 @@ type Few = Int where 1 <= it <= 5
 type Starters = List<i8> where 1 <= it.size <= 5
 data IslandPlan { starters: Starters, size: Few, children: Few, elites: Few }
 type IslandPlans = List<IslandPlan> where 1 <= it.size <= 3
-type PatternPlan = ring | all_to_all | random
+type PatternPlan = ring | all_to_all | random | routes(List<(Few, Few)>)
 data Plan { islands: IslandPlans, pattern: PatternPlan, interval: Few, migrants: Few, seed: Int }
+
+// These may repeat a route, or lead from an island to itself.
+fn routes_within(listed: [(Few, Few)], count: Int) -> List<Route> {
+  listed.map(((from, to)) => (Size(from % count), Size(to % count)))
+}
 
 fn start(plan: Plan, take is_better: fn(Int, Int) -> Bool) -> Optimiser<Int, Int> {
   islands = plan.islands.map(island => Island<Int> {
@@ -38,6 +43,7 @@ fn start(plan: Plan, take is_better: fn(Int, Int) -> Bool) -> Optimiser<Int, Int
       :ring => :ring
       :all_to_all => :all_to_all
       :random => :random
+      :routes(listed) => :routes(routes_within(listed, islands.size))
     },
     interval: plan.interval,
     migrants: plan.migrants,
@@ -128,6 +134,109 @@ test "the best is always the best in a log of every score" (plan: Plan, seed: In
       expect Set.of(members.map(member => member.id)).size == members.size
       expect log.all(scored => scored.island != at or key(members[0]) <= key(scored))
     }
+  }
+}
+
+// Any consistent order on five kinds of score. Each kind is on some level, and the lowest is the
+// best. Asked about two on the same level, it says yes both ways or no both ways, pair by pair.
+data Order { levels: [Few; 5], says_yes_to_tie: [Bool; 25] }
+
+fn is_better_in(a: Int, b: Int, order: Order) -> Bool {
+  (x, y) = (a % 5, b % 5)
+  if order.levels[x] != order.levels[y] { return order.levels[x] < order.levels[y] }
+  order.says_yes_to_tie[5 * min(x, y) + max(x, y)]
+}
+
+type Members = List<Scored<Int, Int>>
+
+fn Order.key(self, scored: Scored<Int, Int>) -> (F64, Int) {
+  (scored.violation, @levels[scored.score % 5])
+}
+
+// The model of who survives, as README.md and NOTES.md tell it.
+fn survivors(island: IslandPlan, members: Members, newcomers: Members, order: Order) -> Members {
+  var stayers = copy members
+  while stayers.size > island.elites and stayers.size + newcomers.size > island.size {
+    _ = stayers.pop()
+  }
+
+  ranked = (newcomers + stayers).sorted_by(scored => order.key(scored))
+  copy ranked.first_items(island.size)
+}
+
+fn migrated(plan: Plan, islands: [Members], routes: [Route], order: Order) -> List<Members> {
+  List.filled_by(islands.size, at => {
+    var arrivals = Members()
+    for (from, to) in routes {
+      for migrant in islands[from].first_items(plan.migrants) {
+        if to == at and not islands[at].has(migrant) { arrivals.push_unique(migrant) }
+      }
+    }
+
+    survivors(plan.islands[at], islands[at], arrivals, order)
+  })
+}
+
+// Returns each list of routes that a migration may take.
+fn possible_routes(pattern: PatternPlan, count: Int) -> List<List<Route>> {
+  var pairs = List<Route>()
+  for from in 0..count {
+    for to in 0..count {
+      if from != to { pairs.push((from, to)) }
+    }
+  }
+
+  match pattern {
+    :ring => [pairs.filter(((from, to)) => to == (from + 1) % count)]
+    :all_to_all => [pairs]
+    :routes(listed) => [routes_within(listed, count)]
+    :random => {
+      var ways: List<List<Route>> = [[]]
+      for exits in pairs.chunks_by(route => route.0) {
+        ways = ways.flat_map(way => exits.map(exit => way + [exit]))
+      }
+
+      ways
+    }
+  }
+}
+
+test "islands and the best agree with a plain model, under any consistent order" (
+  plan: Plan,
+  order: Order,
+) {
+  var optimiser = start(plan, is_better_in(_, _, order)), log = Members()
+  var model = plan.islands.map(_ => Members())
+  for generation in 1..=11 {
+    var born = plan.islands.map(_ => Members())
+    for entry in optimiser.pending() {
+      Entry { id, island, candidate, violation } = entry
+      outcome = score_of(entry, plan.seed)
+      answer(edit optimiser, id, outcome)
+      if outcome is some(score) {
+        born[island].push(Scored { id, island, candidate, violation, score })
+      }
+    }
+
+    optimiser.advance()
+    for at, island in plan.islands {
+      model[at] = survivors(island, model[at], born[at], order)
+      log.extend(born[at])
+      expect optimiser.pending().count(entry => entry.island == at) == island.children
+    }
+
+    actual = List.filled_by(model.size, at => copy optimiser.members(at))
+    if generation % plan.interval == 0 {
+      ways = possible_routes(plan.pattern, model.size)
+      expect ways.any(routes => migrated(plan, model, routes, order) == actual)
+      model = copy actual
+    } else {
+      expect actual == model
+    }
+
+    // Whatever the model says, an island leads with one that's as good as any that it has bred.
+    expect log.all(scored => order.key(actual[scored.island][0]) <= order.key(scored))
+    expect optimiser.best() == log.min_by(scored => (order.key(scored), scored.id))
   }
 }
 
