@@ -69,8 +69,11 @@ pub type Optimiser<C: Owned + Copy, S: Owned + Copy + Equal> {
   // The best of the generations before this one.
   earlier_best: Scored<C, S>?,
 }
+  claim if @earlier_best is some(best) { ranking.is_rankable(best.score) }
 
-// `is_better(a, b)` says whether score a is better than score b. It has to be a consistent order.
+// `is_better(a, b)` says whether score a is better than score b. It has to be a consistent order,
+// in which both wins and ties carry over: if a beats b and b beats c then a beats c, and if a ties
+// with b and b ties with c then a ties with c. Two scores tie if it says the same both ways round.
 pub fn Optimiser.new(
   islands: [Island<C>],
   take is_better: fn(S, S) -> Bool,
@@ -166,7 +169,7 @@ pub fn Optimiser.score_pending<C: Owned + Copy, S: Owned + Copy + Equal, E>(
 // Returns the best candidate that has been scored so far, even in a generation that hasn't ended.
 // It looks at the whole of the current batch.
 pub fn Optimiser.best(self) -> Scored<C, S>? {
-  claim if @has_consistent_order() {
+  claim if @has_transitive_order() {
     every rival: Scored<C, S> {
       if @has_counted(rival) { ranking.is_as_good(result, rival, @is_better) }
     }
@@ -234,12 +237,18 @@ spec fn Optimiser.is_answered_since(self, before: Optimiser<C, S>, id: Id) -> Bo
 
 pub spec fn Optimiser.prefers(self, a: S, b: S) -> Bool { @is_better(a, b) }
 
-pub spec fn Optimiser.has_consistent_order(self) -> Bool { ranking.is_transitive(@is_better) }
+// What `new` asks of a comparison.
+pub spec fn Optimiser.has_consistent_order(self) -> Bool { ranking.is_consistent(@is_better) }
+
+// Whether wins carry over, as they do under dominance. That's enough for `best`, but not for an
+// island.
+pub spec fn Optimiser.has_transitive_order(self) -> Bool { ranking.is_transitive(@is_better) }
 
 // Whether `best` takes account of this candidate, because it's either in the current batch or no
 // better than the best of the earlier ones.
 pub spec fn Optimiser.has_counted(self, scored: Scored<C, S>) -> Bool {
-  @batch.has_scored(scored) or ranking.is_as_good(@earlier_best, scored, @is_better)
+  ranking.is_rankable(scored.score)
+    and (@batch.has_scored(scored) or ranking.is_as_good(@earlier_best, scored, @is_better))
 }
 
 spec fn Optimiser.keeps_scores_of(self, before: Optimiser<C, S>) -> Bool {
@@ -250,6 +259,6 @@ spec fn Optimiser.keeps_scores_of(self, before: Optimiser<C, S>) -> Bool {
 
 spec fn Optimiser.forgets_nothing_since(self, before: Optimiser<C, S>) -> Bool {
   identical(@is_better, before.is_better) and every scored: Scored<C, S> {
-    not (before.has_consistent_order() and before.has_counted(scored)) or @has_counted(scored)
+    not (before.has_transitive_order() and before.has_counted(scored)) or @has_counted(scored)
   }
 }

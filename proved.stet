@@ -40,7 +40,7 @@ pub fn best_is_never_lost(
   score: Int,
   steps: [Step],
 ) {
-  proved require optimiser.has_consistent_order() and at < optimiser.waiting()
+  proved require optimiser.has_transitive_order() and at < optimiser.waiting()
 
   spec start = old optimiser
   spec own_violation = start.pending()[at].violation
@@ -57,7 +57,7 @@ pub fn best_is_never_lost(
   optimiser.score(id, score)
   spec scored = Scored { id, island, candidate, violation, score }
   for step in steps {
-    invariant optimiser.has_counted(scored) and optimiser.has_consistent_order()
+    invariant optimiser.has_counted(scored) and optimiser.has_transitive_order()
 
     match step {
       :answer(answer) => _ = give(edit optimiser, answer)
@@ -85,5 +85,30 @@ pub fn stock_orders_are_consistent(
     Optimiser<Text, Int>.new([island], genetic.lower_is_better, 1)
   } else {
     Optimiser<Text, Int>.new([island], genetic.higher_is_better, 1)
+  }
+}
+
+// The proofs also have to hold for this comparison, which can be any at all on 256 kinds of score,
+// however it answers ties, and whether or not it's consistent.
+fn is_listed(a: Int, b: Int, wins: Set<(u8, u8)>) -> Bool { wins.has((u8.wrap(a), u8.wrap(b))) }
+
+pub fn with_any_order(
+  islands: [genetic.Island<Text>],
+  wins: Set<(u8, u8)>,
+) -> Optimiser<Text, Int> {
+  Optimiser<Text, Int>.new(islands, is_listed(_, _, wins), 1)
+}
+
+// A NaN would tie with every number, so this holds only because such a score is refused.
+pub fn stock_orders_are_consistent_on_floats(
+  island: genetic.Island<Text>,
+  is_lower_better: Bool,
+) -> Optimiser<Text, F64> {
+  claim if succeeds { result.has_consistent_order() }
+
+  if is_lower_better {
+    Optimiser<Text, F64>.new([island], genetic.lower_is_better, 1)
+  } else {
+    Optimiser<Text, F64>.new([island], genetic.higher_is_better, 1)
   }
 }

@@ -5,7 +5,7 @@
 
 import random { Rng }
 import ./constraint { Constraint, enforce }
-import ./ranking { Id, Scored, Violation, is_as_good, is_transitive, outranks }
+import ./ranking { Id, Scored, Violation, is_as_good, is_rankable, is_transitive, outranks }
 
 // A candidate that's handed out to be scored.
 pub data Entry<C: Owned> { id: Id, island: Size, candidate: C, violation: Violation }
@@ -25,7 +25,7 @@ Refusal is Shown {
   }
 }
 
-pub type Batch<C: Owned, S: Owned> {
+pub type Batch<C: Owned, S: Owned + Equal> {
   pub readonly first_id: Size,
   pub readonly slots: List<Slot<C, S>>,
   pub readonly waiting: Size,
@@ -33,6 +33,9 @@ pub type Batch<C: Owned, S: Owned> {
   claim @waiting == @slots.count(slot => slot is :waiting(_))
   claim every at, slot in @slots {
     if slot is :waiting(entry) { entry.id == @first_id + at }
+  }
+  claim every slot in @slots {
+    if slot is :scored(scored) { is_rankable(scored.score) }
   }
 
 pub fn Batch.new(first_id: Size) -> Batch<C, S> { Batch { first_id, slots: [], waiting: 0 } }
@@ -61,7 +64,7 @@ fn Batch.add(edit self, island: Size, take candidate: C, violation: Violation) {
   @waiting += 1
 }
 
-pub fn Batch.pending<C: Owned + Copy, S: Owned>(self) -> List<Entry<C>> {
+pub fn Batch.pending<C: Owned + Copy, S: Owned + Equal>(self) -> List<Entry<C>> {
   claim result.size == @waiting
   claim every id: Id { result.any(entry => entry.id == id) == @is_waiting_for(id) }
 
@@ -79,7 +82,7 @@ pub fn Batch.score<C: Owned + Copy, S: Owned + Equal>(edit self, id: Id, take sc
   @waiting -= 1
 }
 
-pub fn Batch.mark_failed<C: Owned + Copy, S: Owned>(edit self, id: Id) fails Refusal {
+pub fn Batch.mark_failed<C: Owned + Copy, S: Owned + Equal>(edit self, id: Id) fails Refusal {
   entry = @waiting_entry(id)
   @slots[id - @first_id] = :failed(entry)
   @waiting -= 1
@@ -97,16 +100,19 @@ fn Batch.waiting_entry(self, id: Id) -> read Entry<C> fails Refusal {
 
 // Returns the best of `earlier` and this batch's scored candidates. The slots are read in the order
 // of their ids, so a tie goes to the one that was handed out first, whichever was scored first.
-pub fn Batch.best<C: Owned + Copy, S: Owned + Copy>(
+pub fn Batch.best<C: Owned + Copy, S: Owned + Copy + Equal>(
   self,
   earlier: Scored<C, S>?,
   is_better: fn(S, S) -> Bool,
 ) -> Scored<C, S>? {
+  proved require if earlier is some(scored) { is_rankable(scored.score) }
+
   claim if @is_untouched() { identical(result, earlier) }
   claim identical(result, earlier) or (result is some(found) and @has_scored(found))
   claim if is_transitive(is_better) {
     every rival: Scored<C, S> {
-      if is_as_good(earlier, rival, is_better) or @has_scored(rival) {
+      if is_rankable(rival.score)
+          and (is_as_good(earlier, rival, is_better) or @has_scored(rival)) {
         is_as_good(result, rival, is_better)
       }
     }
@@ -114,9 +120,11 @@ pub fn Batch.best<C: Owned + Copy, S: Owned + Copy>(
 
   var best = copy earlier
   for at, slot in @slots {
+    invariant if best is some(leader) { is_rankable(leader.score) }
     invariant if is_transitive(is_better) {
       every rival: Scored<C, S> {
-        if is_as_good(earlier, rival, is_better) or holds(@slots[..at], rival) {
+        if is_rankable(rival.score)
+            and (is_as_good(earlier, rival, is_better) or holds(@slots[..at], rival)) {
           is_as_good(best, rival, is_better)
         }
       }

@@ -33,12 +33,39 @@ pub fn outranks<C: Owned, S: Owned>(
   is_better(a.score, b.score) and not is_better(b.score, a.score)
 }
 
-// Whether a comparison has no circles: if a beats b and b beats c, then a beats c.
-pub spec fn is_transitive<S: Owned>(is_better: fn(S, S) -> Bool) -> Bool {
+// Whether a score holds no NaN. Any other is refused, so a comparison is never asked about one.
+pub spec fn is_rankable<S: Owned + Equal>(score: S) -> Bool { score == score }
+
+// Two scores tie if neither beats the other.
+pub spec fn beats<S: Owned>(a: S, b: S, is_better: fn(S, S) -> Bool) -> Bool {
+  is_better(a, b) and not is_better(b, a)
+}
+
+// Whether wins carry over: if a beats b and b beats c, then a beats c. That's enough to keep a
+// best.
+pub spec fn is_transitive<S: Owned + Equal>(is_better: fn(S, S) -> Bool) -> Bool {
   every a: S {
     every b: S {
       every c: S {
-        if is_better(a, b) and is_better(b, c) { is_better(a, c) }
+        if is_rankable(a) and is_rankable(b) and is_rankable(c) {
+          if beats(a, b, is_better) and beats(b, c, is_better) { beats(a, c, is_better) }
+        }
+      }
+    }
+  }
+}
+
+// Whether ties carry over as well as wins, which an island needs in order to sort its members. Put
+// another way, if a beats c, then any b either loses to a or beats c.
+pub spec fn is_consistent<S: Owned + Equal>(is_better: fn(S, S) -> Bool) -> Bool {
+  claim if result { is_transitive(is_better) }
+
+  every a: S {
+    every b: S {
+      every c: S {
+        if is_rankable(a) and is_rankable(b) and is_rankable(c) {
+          if beats(a, c, is_better) { beats(a, b, is_better) or beats(b, c, is_better) }
+        }
       }
     }
   }
@@ -53,7 +80,7 @@ pub spec fn is_as_good<C: Owned, S: Owned>(
 ) -> Bool {
   leader = best else return false
   if leader.violation == rival.violation {
-    is_better(leader.score, rival.score) or not is_better(rival.score, leader.score)
+    not beats(rival.score, leader.score, is_better)
   } else {
     leader.violation < rival.violation
   }
