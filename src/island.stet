@@ -2,7 +2,7 @@
 
 import random { Rng }
 import ./operator { Operator, breed }
-import ./ranking { Scored, outranks }
+import ./ranking { Scored, are_rankable, is_among, is_as_good, is_best_first, is_consistent, rank }
 import ./selection { Count, Selection }
 
 pub data Island<C: Owned> {
@@ -22,7 +22,7 @@ pub data Island<C: Owned> {
   elites: Count = 1,
 }
 
-pub type Population<C: Owned, S: Owned> {
+pub type Population<C: Owned, S: Owned + Equal> {
   operator: Operator<C>,
   selection: Selection,
   pub readonly size: Count,
@@ -33,8 +33,12 @@ pub type Population<C: Owned, S: Owned> {
   // The best comes first.
   pub readonly members: List<Scored<C, S>>,
 }
+  claim are_rankable(@members)
 
-pub fn Population.new<C: Owned + Copy, S: Owned>(island: Island<C>, rng: Rng) -> Population<C, S> {
+pub fn Population.new<C: Owned + Copy, S: Owned + Equal>(
+  island: Island<C>,
+  rng: Rng,
+) -> Population<C, S> {
   require not island.starters.is_empty()
 
   size = island.size else island.starters.size
@@ -56,20 +60,36 @@ pub fn Population.admit(
   take newcomers: List<Scored<C, S>>,
   is_better: fn(S, S) -> Bool,
 ) {
+  proved require are_rankable(newcomers)
+
   claim @members.size == min(@size, old @members.size + (old newcomers).size)
+  claim every member in @members {
+    is_among(member, old @members) or is_among(member, old newcomers)
+  }
+
+  // The island's best doesn't get worse, and no newcomer that's better is turned away.
+  claim if is_consistent(is_better) {
+    is_best_first(@members, is_better) and @is_led_as_well_as(old self, is_better)
+  }
+
+  claim if is_consistent(is_better) {
+    every newcomer in old newcomers { is_as_good(@members.first(), newcomer, is_better) }
+  }
 
   @members.truncate(max(@elites, @size - newcomers.size))
 
   // Newcomers go first so that they win ties, which lets a population drift across a plateau.
   newcomers.append(replace(edit @members, []))
-  newcomers.sort_with((a, b) => outranks(a, b, is_better))
+  prove every at, newcomer in old newcomers { identical(newcomers[at], newcomer) }
+  prove (old @members).is_empty() or identical(newcomers[(old newcomers).size], (old @members)[0])
+  rank(edit newcomers, is_better)
   newcomers.truncate(@size)
   @members = newcomers
 }
 
 // Breeds the next batch. An island on which nothing has been scored yet has no members, so it
 // breeds from the candidates that just `failed`, in the hope that some of their children won't.
-pub fn Population.breed<C: Owned + Copy, S: Owned>(edit self, failed: [C]) -> List<C> {
+pub fn Population.breed<C: Owned + Copy, S: Owned + Equal>(edit self, failed: [C]) -> List<C> {
   require not (@members.is_empty() and failed.is_empty())
 
   var parents = List<read C>()
@@ -80,4 +100,13 @@ pub fn Population.breed<C: Owned + Copy, S: Owned>(edit self, failed: [C]) -> Li
 
   for member in @members { parents.push(member.candidate) }
   List.filled_by(@children, _ => breed(@operator, parents, @selection, edit @rng))
+}
+
+// Whether the first member is as good as the first one was `before`, if there was one.
+pub spec fn Population.is_led_as_well_as(
+  self,
+  before: Population<C, S>,
+  is_better: fn(S, S) -> Bool,
+) -> Bool {
+  before.members.is_empty() or is_as_good(@members.first(), before.members[0], is_better)
 }

@@ -2,7 +2,7 @@
 
 import random { Rng }
 import ./island { Population }
-import ./ranking { Id, Scored }
+import ./ranking { Id, Scored, are_rankable, is_among, is_best_first, is_consistent }
 import ./selection { Count }
 
 // The positions of the island that sends migrants and the one that receives them.
@@ -52,12 +52,19 @@ fn routes_of(pattern: Pattern, island_count: Size, edit rng: Rng) -> List<Route>
   routes
 }
 
-pub fn migrate<C: Owned + Copy, S: Owned + Copy>(
+pub fn migrate<C: Owned + Copy, S: Owned + Copy + Equal>(
   migration: Migration,
   edit populations: [Population<C, S>],
   is_better: fn(S, S) -> Bool,
   edit rng: Rng,
 ) {
+  claim if is_consistent(is_better) {
+    every at, population in populations {
+      is_best_first(population.members, is_better)
+        and population.is_led_as_well_as((old populations)[at], is_better)
+    }
+  }
+
   // All of the migrants leave before any arrive, so none travels two routes at once.
   var arrivals = List.filled_by(populations.size, _ => List<Scored<C, S>>())
   var present =

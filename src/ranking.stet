@@ -33,6 +33,23 @@ pub fn outranks<C: Owned, S: Owned>(
   is_better(a.score, b.score) and not is_better(b.score, a.score)
 }
 
+// Puts the best first, and leaves any that tie in the order that they had.
+pub fn rank<C: Owned, S: Owned + Equal>(
+  edit group: List<Scored<C, S>>,
+  is_better: fn(S, S) -> Bool,
+) {
+  proved require are_rankable(group)
+
+  claim group.size == old group.size and are_rankable(group)
+  claim every scored in group { is_among(scored, old group) }
+  claim if is_consistent(is_better) { is_best_first(group, is_better) }
+  claim if is_consistent(is_better) {
+    every scored in old group { is_as_good(group.first(), scored, is_better) }
+  }
+
+  group.sort_with((a, b) => outranks(a, b, is_better))
+}
+
 // Whether a score holds no NaN. Any other is refused, so a comparison is never asked about one.
 pub spec fn is_rankable<S: Owned + Equal>(score: S) -> Bool { score == score }
 
@@ -84,4 +101,22 @@ pub spec fn is_as_good<C: Owned, S: Owned>(
   } else {
     leader.violation < rival.violation
   }
+}
+
+// Whether each of these is as good as all that come after it.
+pub spec fn is_best_first<C: Owned, S: Owned>(
+  ranked: [Scored<C, S>],
+  is_better: fn(S, S) -> Bool,
+) -> Bool {
+  every later in 0..ranked.size {
+    every earlier in 0..later { is_as_good(ranked[earlier], ranked[later], is_better) }
+  }
+}
+
+pub spec fn are_rankable<C: Owned, S: Owned + Equal>(group: [Scored<C, S>]) -> Bool {
+  every scored in group { is_rankable(scored.score) }
+}
+
+pub spec fn is_among<C: Owned, S: Owned>(scored: Scored<C, S>, group: [Scored<C, S>]) -> Bool {
+  any member in group { identical(member, scored) }
 }
