@@ -191,8 +191,21 @@ pub fn Optimiser.island_count(self) -> Size { @populations.size }
 pub fn Optimiser.advance(edit self) fails Waiting uses nothing {
   claim fails == ((old self).waiting() > 0)
   claim if fails { identical(self, old self) } else { @generation == old @generation + 1 }
+  claim @island_count() == (old self).island_count()
   claim @forgets_nothing_since(old self)
   claim identical(@best(), (old self).best())
+
+  // Nobody from another island joins one unless it's time for migrants to move.
+  claim if succeeds and (@generation % @migration.interval != 0 or @migration.migrants == 0) {
+    every at in 0..@island_count() {
+      every member in @members(at) { (old self).has_on_island(at, member) }
+    }
+  }
+
+  // Whether or not they move, an island's best is as good as it was, and as each of its children.
+  claim if succeeds and @has_consistent_order() {
+    every at in 0..@island_count() { @is_island_as_good_as(old self, at) }
+  }
 
   // So a late score can't be taken for that of a new candidate.
   claim if succeeds {
@@ -249,6 +262,23 @@ pub spec fn Optimiser.has_transitive_order(self) -> Bool { ranking.is_transitive
 pub spec fn Optimiser.has_counted(self, scored: Scored<C, S>) -> Bool {
   ranking.is_rankable(scored.score)
     and (@batch.has_scored(scored) or ranking.is_as_good(@earlier_best, scored, @is_better))
+}
+
+// Whether this is a member of the island, or was born there and has been scored in this generation.
+spec fn Optimiser.has_on_island(self, at: Int, scored: Scored<C, S>) -> Bool {
+  ranking.is_among(scored, @populations[at].members)
+    or (scored.island == at and @batch.has_scored(scored))
+}
+
+spec fn Optimiser.is_island_as_good_as(self, before: Optimiser<C, S>, at: Int) -> Bool {
+  population = @populations[at]
+  ranking.is_best_first(population.members, @is_better)
+    and population.is_led_as_well_as(before.populations[at], @is_better)
+    and every slot in before.batch.slots {
+      if slot is :scored(child) and child.island == at {
+        ranking.is_as_good(population.members.first(), child, @is_better)
+      }
+    }
 }
 
 spec fn Optimiser.keeps_scores_of(self, before: Optimiser<C, S>) -> Bool {

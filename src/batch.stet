@@ -5,7 +5,9 @@
 
 import random { Rng }
 import ./constraint { Constraint, enforce }
-import ./ranking { Id, Scored, Violation, is_as_good, is_rankable, is_transitive, outranks }
+import ./ranking {
+  Id, Scored, Violation, is_among, is_as_good, is_rankable, is_transitive, outranks,
+}
 
 // A candidate that's handed out to be scored.
 pub data Entry<C: Owned> { id: Id, island: Size, candidate: C, violation: Violation }
@@ -142,8 +144,15 @@ pub fn Batch.best<C: Owned + Copy, S: Owned + Copy + Equal>(
 pub data Results<C: Owned, S: Owned> { scored: List<Scored<C, S>> = [], failed: List<C> = [] }
 
 pub fn Batch.into_results(take self, island_count: Size) -> List<Results<C, S>> {
+  spec slots = old @slots
+
+  claim result.size == island_count
+  claim are_results_of(result, slots)
+
   var results = List.filled_by(island_count, _ => Results<C, S> {})
-  for slot in take @slots {
+  for at, slot in take @slots {
+    invariant results.size == island_count and are_results_of(results, slots[..at])
+
     match take slot {
       :scored(scored) => results[scored.island].scored.push(scored)
       :failed(entry) => results[entry.island].failed.push(entry.candidate)
@@ -152,6 +161,25 @@ pub fn Batch.into_results(take self, island_count: Size) -> List<Results<C, S>> 
   }
 
   results
+}
+
+// Whether each island's results have all of its own scored candidates, and no others.
+pub spec fn are_results_of<C: Owned, S: Owned>(
+  results: [Results<C, S>],
+  slots: [Slot<C, S>],
+) -> Bool {
+  (every island, own in results {
+    every scored in own.scored { scored.island == island and holds(slots, scored) }
+  }) and every slot in slots { is_in_results(slot, results) }
+}
+
+spec fn is_in_results<C: Owned, S: Owned>(slot: Slot<C, S>, results: [Results<C, S>]) -> Bool {
+  match slot {
+    :scored(scored) =>
+      scored.island < results.size and is_among(scored, results[scored.island].scored)
+    :failed(entry) => entry.island < results.size and not results[entry.island].failed.is_empty()
+    :waiting(_) => false
+  }
 }
 
 pub spec fn Batch.is_waiting_for(self, id: Id) -> Bool {

@@ -33,6 +33,8 @@ pub fn unknown_island(pattern: Pattern, island_count: Size) -> Size? {
 }
 
 fn routes_of(pattern: Pattern, island_count: Size, edit rng: Rng) -> List<Route> {
+  claim every route in result { allows(pattern, island_count, route.0, route.1) }
+
   var routes = List<Route>()
   if island_count < 2 { return routes }
 
@@ -58,6 +60,13 @@ pub fn migrate<C: Owned + Copy, S: Owned + Copy + Equal>(
   is_better: fn(S, S) -> Bool,
   edit rng: Rng,
 ) {
+  claim every at, population in populations {
+    every member in population.members {
+      is_among(member, (old populations)[at].members)
+        or is_sent(migration, old populations, at, member)
+    }
+  }
+
   claim if is_consistent(is_better) {
     every at, population in populations {
       is_best_first(population.members, is_better)
@@ -66,17 +75,82 @@ pub fn migrate<C: Owned + Copy, S: Owned + Copy + Equal>(
   }
 
   // All of the migrants leave before any arrive, so none travels two routes at once.
+  arrivals = gather_migrants(migration, populations, edit rng)
+  for at, newcomers in take arrivals {
+    invariant populations.size == old populations.size
+    invariant every later in at..populations.size {
+      identical(populations[later], (old populations)[later])
+    }
+
+    invariant every done in 0..at {
+      every member in populations[done].members {
+        is_among(member, (old populations)[done].members)
+          or is_sent(migration, old populations, done, member)
+      }
+    }
+
+    populations[at].admit(newcomers, is_better)
+  }
+}
+
+// Returns the migrants that are bound for each island.
+fn gather_migrants<C: Owned + Copy, S: Owned + Copy + Equal>(
+  migration: Migration,
+  populations: [Population<C, S>],
+  edit rng: Rng,
+) -> List<List<Scored<C, S>>> {
+  claim result.size == populations.size and are_sent(migration, populations, result)
+
   var arrivals = List.filled_by(populations.size, _ => List<Scored<C, S>>())
   var present =
     populations.map(population => Set<Id>.of(population.members.map(member => member.id)))
   for (from, to) in routes_of(migration.pattern, populations.size, edit rng) {
+    invariant arrivals.size == populations.size and are_sent(migration, populations, arrivals)
+
     for migrant in populations[from].members.first_items(migration.migrants) {
+      invariant arrivals.size == populations.size and are_sent(migration, populations, arrivals)
+
       // Otherwise a long-lived member would fill an island with copies of itself.
       if present[to].has(migrant.id) { continue }
       present[to].add(migrant.id)
+      prove is_sent(migration, populations, to, migrant)
       arrivals[to].push(migrant)
     }
   }
 
-  for at, newcomers in take arrivals { populations[at].admit(newcomers, is_better) }
+  arrivals
+}
+
+// Whether the pattern ever sends migrants this way.
+spec fn allows(pattern: Pattern, island_count: Size, from: Int, to: Int) -> Bool {
+  match pattern {
+    :ring => from < island_count and to == if from == island_count - 1 { 0 } else { from + 1 }
+    :all_to_all | :random => from < island_count and to < island_count and from != to
+    :routes(routes) => any route in routes { route.0 == from and route.1 == to }
+  }
+}
+
+// Whether this is one of the best few on an island that may send to the island `to`.
+pub spec fn is_sent<C: Owned, S: Owned + Equal>(
+  migration: Migration,
+  populations: [Population<C, S>],
+  to: Int,
+  migrant: Scored<C, S>,
+) -> Bool {
+  any from, sender in populations {
+    allows(migration.pattern, populations.size, from, to) and any rank, member in sender.members {
+      rank < migration.migrants and identical(member, migrant)
+    }
+  }
+}
+
+spec fn are_sent<C: Owned, S: Owned + Equal>(
+  migration: Migration,
+  populations: [Population<C, S>],
+  arrivals: [List<Scored<C, S>>],
+) -> Bool {
+  every to, migrants in arrivals {
+    are_rankable(migrants)
+      and every migrant in migrants { is_sent(migration, populations, to, migrant) }
+  }
 }
