@@ -82,6 +82,9 @@ pub fn Optimiser.new(
   take migration: Migration = Migration {},
 ) -> Optimiser<C, S> fails SetupError {
   claim if succeeds { identical(result.is_better, old is_better) }
+  claim if succeeds {
+    every scored: Scored<C, S> { not result.remembers(scored) }
+  }
 
   if islands.is_empty() { fail :no_islands }
   if migrations.unknown_island(migration.pattern, islands.size) is some(at) {
@@ -114,6 +117,9 @@ pub fn Optimiser.new(
 pub fn Optimiser.pending(self) -> List<Entry<C>> {
   claim result.size == @waiting()
   claim every id: Id { result.any(entry => entry.id == id) == @is_pending(id) }
+  claim every entry: Entry<C> {
+    @hands_out(entry) == any listed in result { identical(listed, entry) }
+  }
 
   @batch.pending()
 }
@@ -138,6 +144,21 @@ pub fn Optimiser.score(edit self, id: Id, take score: S) fails Refusal {
     }
   }
 
+  // No other score appears, and this one goes with the candidate that was handed out.
+  claim every scored: Scored<C, S> {
+    if @remembers(scored) and not (old self).remembers(scored) {
+      succeeds
+        and scored.id == id
+        and identical(scored.score, old score)
+        and (old self).hands_out(Entry {
+          id,
+          island: scored.island,
+          candidate: scored.candidate,
+          violation: scored.violation,
+        })
+    }
+  }
+
   @batch.score(id, score)
 }
 
@@ -146,7 +167,7 @@ pub fn Optimiser.mark_failed(edit self, id: Id) fails Refusal {
   claim succeeds == (old self).is_pending(id)
   claim if fails { identical(self, old self) }
   claim if succeeds { @is_answered_since(old self, id) }
-  claim @keeps_scores_of(old self)
+  claim @keeps_scores_of(old self) and @invents_nothing_since(old self)
 
   @batch.mark_failed(id)
 }
@@ -169,6 +190,7 @@ pub fn Optimiser.score_pending<C: Owned + Copy, S: Owned + Copy + Equal, E>(
 // Returns the best candidate that has been scored so far, even in a generation that hasn't ended.
 // It looks at the whole of the current batch.
 pub fn Optimiser.best(self) -> Scored<C, S>? {
+  claim if result is some(best) { @remembers(best) }
   claim if @has_transitive_order() {
     every rival: Scored<C, S> {
       if @has_counted(rival) { ranking.is_as_good(result, rival, @is_better) }
@@ -193,6 +215,7 @@ pub fn Optimiser.advance(edit self) fails Waiting uses nothing {
   claim if fails { identical(self, old self) } else { @generation == old @generation + 1 }
   claim @island_count() == (old self).island_count()
   claim @forgets_nothing_since(old self)
+  claim @invents_nothing_since(old self)
   claim identical(@best(), (old self).best())
 
   // Nobody from another island joins one unless it's time for migrants to move.
@@ -240,6 +263,19 @@ pub fn Optimiser.advance(edit self) fails Waiting uses nothing {
 // The claims above are written in terms of these definitions.
 
 pub spec fn Optimiser.is_pending(self, id: Id) -> Bool { @batch.is_waiting_for(id) }
+
+pub spec fn Optimiser.hands_out(self, entry: Entry<C>) -> Bool { @batch.has_waiting(entry) }
+
+// Whether the optimiser holds this candidate and score anywhere.
+pub spec fn Optimiser.remembers(self, scored: Scored<C, S>) -> Bool {
+  @batch.has_scored(scored)
+    or (@earlier_best is some(best) and identical(best, scored))
+    or any population in @populations { ranking.is_among(scored, population.members) }
+}
+
+spec fn Optimiser.invents_nothing_since(self, before: Optimiser<C, S>) -> Bool {
+  every scored: Scored<C, S> { not @remembers(scored) or before.remembers(scored) }
+}
 
 // Whether `id` is no longer pending, and every other candidate that was pending `before` still is.
 spec fn Optimiser.is_answered_since(self, before: Optimiser<C, S>, id: Id) -> Bool {

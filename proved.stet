@@ -66,6 +66,43 @@ pub fn best_is_never_lost(
   }
 }
 
+// Whatever happens to a new optimiser, its best and its members are candidates that `pending`
+// handed out, each with the score that was accepted for it.
+pub fn nothing_is_made_up(
+  islands: [genetic.Island<Text>],
+  wins: Set<(u8, u8)>,
+  steps: [Step],
+) -> (Optimiser<Text, Int>, List<Scored<Text, Int>>) {
+  claim if succeeds and result.0.best() is some(best) { result.1.has(best) }
+  claim if succeeds {
+    every at in 0..result.0.island_count() {
+      every member in result.0.members(at) { result.1.has(member) }
+    }
+  }
+
+  var optimiser = with_any_order(islands, wins), log = List<Scored<Text, Int>>()
+  for step in steps {
+    invariant every scored: Scored<Text, Int> {
+      if optimiser.remembers(scored) { log.has(scored) }
+    }
+
+    match step {
+      :answer(answer) => {
+        handed_out = optimiser.pending().first_where(entry => entry.id == answer.id)
+        if give(edit optimiser, answer)
+            and answer.score is some(score)
+            and handed_out is some(entry) {
+          Entry { id, island, candidate, violation } = entry
+          log.push(Scored { id, island, candidate, violation, score })
+        }
+      }
+      :advance => optimiser.advance() catch _ { continue }
+    }
+  }
+
+  (optimiser, log)
+}
+
 // A proof covers the comparisons that the package stores, so this stores both of the stock ones.
 pub fn stock_orders_are_consistent(
   island: genetic.Island<Text>,

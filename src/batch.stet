@@ -186,6 +186,10 @@ pub spec fn Batch.is_waiting_for(self, id: Id) -> Bool {
   @first_id <= id < @first_id + @slots.size and @slots[id - @first_id] is :waiting(_)
 }
 
+pub spec fn Batch.has_waiting(self, entry: Entry<C>) -> Bool {
+  any slot in @slots { slot is :waiting(held) and identical(held, entry) }
+}
+
 pub spec fn Batch.is_untouched(self) -> Bool {
   every slot in @slots { slot is :waiting(_) }
 }
