@@ -71,6 +71,11 @@ pub type Optimiser<C: Owned + Copy, S: Owned + Copy + Equal> {
 }
   claim if @earlier_best is some(best) { ranking.is_rankable(best.score) }
 
+  // Every candidate that's handed out has been repaired, and then measured.
+  claim every pub method {
+    if (old self).obeys_constraints() { @obeys_constraints() }
+  }
+
 // `is_better(a, b)` says whether score a is better than score b. It has to be a consistent order,
 // in which both wins and ties carry over: if a beats b and b beats c then a beats c, and if a ties
 // with b and b ties with c then a ties with c. Two scores tie if it says the same both ways round.
@@ -82,6 +87,10 @@ pub fn Optimiser.new(
   take migration: Migration = Migration {},
 ) -> Optimiser<C, S> fails SetupError {
   claim if succeeds { identical(result.is_better, old is_better) }
+  claim if succeeds {
+    identical(result.constraints, old constraints) and result.obeys_constraints()
+  }
+
   claim if succeeds {
     every scored: Scored<C, S> { not result.remembers(scored) }
   }
@@ -119,6 +128,12 @@ pub fn Optimiser.pending(self) -> List<Entry<C>> {
   claim every id: Id { result.any(entry => entry.id == id) == @is_pending(id) }
   claim every entry: Entry<C> {
     @hands_out(entry) == any listed in result { identical(listed, entry) }
+  }
+
+  claim if @obeys_constraints() {
+    every entry in result {
+      constraint.is_enforced(@constraints, entry.candidate, entry.violation)
+    }
   }
 
   @batch.pending()
@@ -214,6 +229,7 @@ pub fn Optimiser.advance(edit self) fails Waiting uses nothing {
   claim fails == ((old self).waiting() > 0)
   claim if fails { identical(self, old self) } else { @generation == old @generation + 1 }
   claim @island_count() == (old self).island_count()
+  claim identical(@constraints, old @constraints) and identical(@migration, old @migration)
   claim @forgets_nothing_since(old self)
   claim @invents_nothing_since(old self)
   claim identical(@best(), (old self).best())
@@ -263,6 +279,8 @@ pub fn Optimiser.advance(edit self) fails Waiting uses nothing {
 // The claims above are written in terms of these definitions.
 
 pub spec fn Optimiser.is_pending(self, id: Id) -> Bool { @batch.is_waiting_for(id) }
+
+pub spec fn Optimiser.obeys_constraints(self) -> Bool { @batch.obeys(@constraints) }
 
 pub spec fn Optimiser.hands_out(self, entry: Entry<C>) -> Bool { @batch.has_waiting(entry) }
 

@@ -1,6 +1,6 @@
 // Laws about several calls. This file is only here for its proofs, and users can't import it.
 
-import ./genetic { Entry, Id, Optimiser, Scored }
+import ./genetic { Constraint, Entry, Id, Operator, Optimiser, Rng, Scored, Selection }
 
 // A score, or none for a failure.
 pub data Answer { id: Id, score: Int? }
@@ -148,4 +148,30 @@ pub fn stock_orders_are_consistent_on_floats(
   } else {
     Optimiser<Text, F64>.new([island], genetic.higher_is_better, 1)
   }
+}
+
+// In the same way, these stand for a user's other functions. They do whatever their tables say, and
+// draw random numbers.
+fn rewrite(edit text: Text, edit rng: Rng, options: Map<Text, List<Text>>) {
+  if options.get(text) is some(texts) and rng.choice(texts) is some(chosen) { text = chosen }
+}
+
+fn cross(edit text: Text, mate: Text, edit rng: Rng, options: Map<Text, List<Text>>) {
+  if rng.chance(0.5) { text = mate }
+  rewrite(edit text, edit rng, options)
+}
+
+fn listed_amount(text: Text, amounts: Map<Text, F64>) -> F64 { amounts.get(text) else 0.0 }
+fn listed_rank(count: Int, edit _rng: Rng, ranks: Map<Int, Int>) -> Int { ranks.get(count) else 0 }
+
+pub fn any_pieces(
+  options: Map<Text, List<Text>>,
+  amounts: Map<Text, F64>,
+  ranks: Map<Int, Int>,
+) -> (List<Operator<Text>>, List<Constraint<Text>>, Selection) {
+  (
+    [:mutation(rewrite(_, _, options)), :crossover(cross(_, _, _, options))],
+    [:repair(rewrite(_, _, options)), :measure(listed_amount(_, amounts))],
+    :custom(listed_rank(_, _, ranks)),
+  )
 }

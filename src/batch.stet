@@ -4,7 +4,7 @@
 // order in which scores arrive can't affect a run.
 
 import random { Rng }
-import ./constraint { Constraint, enforce }
+import ./constraint { Constraint, enforce, is_enforced }
 import ./ranking {
   Id, Scored, Violation, is_among, is_as_good, is_rankable, is_transitive, outranks,
 }
@@ -45,7 +45,7 @@ pub fn Batch.new(first_id: Size) -> Batch<C, S> { Batch { first_id, slots: [], w
 pub fn Batch.next_id(self) -> Id { @first_id + @slots.size }
 
 // This is the only way into a batch, so no candidate is handed out without being repaired.
-pub fn Batch.add_all(
+pub fn Batch.add_all<C: Owned + Copy, S: Owned + Equal>(
   edit self,
   island: Size,
   take candidates: List<C>,
@@ -53,6 +53,7 @@ pub fn Batch.add_all(
   edit rng: Rng,
 ) {
   claim if (old self).is_untouched() { @is_untouched() }
+  claim if (old self).obeys(constraints) { @obeys(constraints) }
 
   for unrepaired in take candidates {
     var candidate = unrepaired
@@ -188,6 +189,16 @@ pub spec fn Batch.is_waiting_for(self, id: Id) -> Bool {
 
 pub spec fn Batch.has_waiting(self, entry: Entry<C>) -> Bool {
   any slot in @slots { slot is :waiting(held) and identical(held, entry) }
+}
+
+// Whether each waiting candidate has been repaired, and then measured.
+pub spec fn Batch.obeys<C: Owned + Copy, S: Owned + Equal>(
+  self,
+  constraints: [Constraint<C>],
+) -> Bool {
+  every slot in @slots {
+    if slot is :waiting(entry) { is_enforced(constraints, entry.candidate, entry.violation) }
+  }
 }
 
 pub spec fn Batch.is_untouched(self) -> Bool {
