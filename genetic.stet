@@ -6,6 +6,7 @@ import random
 import ./src/batch { Batch }
 import ./src/choices
 import ./src/constraint
+import ./src/turnover { admit_children, breed_batch }
 import ./src/island { Population }
 import ./src/migration as migrations
 import ./src/operator
@@ -71,6 +72,11 @@ pub type Optimiser<C: Owned + Copy, S: Owned + Copy + Equal> {
 }
   claim if @earlier_best is some(best) { ranking.is_rankable(best.score) }
 
+  // `advance` relies on these. With no candidate in the batch, an island might have nobody to
+  // breed.
+  claim not @populations.is_empty() and @batch.covers_islands(@populations.size)
+  claim migrations.stays_within(@migration.pattern, @populations.size)
+
   // Every candidate that's handed out has been repaired, and then measured.
   claim every pub method {
     if (old self).obeys_constraints() { @obeys_constraints() }
@@ -102,6 +108,10 @@ pub fn Optimiser.new(
 
   var populations = List<Population<C, S>>(), first_batch = Batch<C, S>.new(0)
   for at, settings in islands {
+    invariant populations.size == at and first_batch.covers_islands(at)
+    invariant first_batch.is_untouched() and first_batch.obeys(constraints)
+    invariant every population in populations { population.members.is_empty() }
+
     if settings.starters.is_empty() { fail :no_starters(at) }
 
     // Each island has its own random numbers, so that nothing on another one can affect it.
@@ -234,6 +244,11 @@ pub fn Optimiser.advance(edit self) fails Waiting uses nothing {
   claim @invents_nothing_since(old self)
   claim identical(@best(), (old self).best())
 
+  claim if succeeds { @waiting() > 0 }
+  claim if succeeds {
+    every at, population in old @populations { @batch.count_from(at) == population.children }
+  }
+
   // Nobody from another island joins one unless it's time for migrants to move.
   claim if succeeds and (@generation % @migration.interval != 0 or @migration.migrants == 0) {
     every at in 0..@island_count() {
@@ -256,25 +271,20 @@ pub fn Optimiser.advance(edit self) fails Waiting uses nothing {
   if @batch.waiting > 0 { fail Waiting { count: @batch.waiting } }
 
   @earlier_best = @best()
-  @generation += 1
-  ended = replace(edit @batch, Batch<C, S>.new(@batch.next_id()))
+  @generation = Size.of(@generation + 1) else counter_is_full()
+  first_id = Size.of(@batch.next_id()) else counter_is_full()
+  ended = replace(edit @batch, Batch<C, S>.new(first_id))
   var results = ended.into_results(@populations.size)
 
-  for at, edit population in @populations {
-    population.admit(replace(edit results[at].scored, []), @is_better)
-  }
-
+  admit_children(edit @populations, edit results, @is_better)
   if @generation % @migration.interval == 0 {
     migrations.migrate(@migration, edit @populations, @is_better, edit @migration_rng)
   }
 
-  for at, edit population in @populations {
-    invariant @batch.is_untouched()
-
-    children = population.breed(results[at].failed)
-    @batch.add_all(at, children, @constraints, edit population.rng)
-  }
+  @batch = breed_batch(first_id, edit @populations, results, @constraints)
 }
+
+fn counter_is_full() -> never { panic("a run can't have more than 2^56 candidates") }
 
 // The claims above are written in terms of these definitions.
 

@@ -1,6 +1,8 @@
 // Laws about several calls. This file is only here for its proofs, and users can't import it.
 
 import ./genetic { Constraint, Entry, Id, Operator, Optimiser, Rng, Scored, Selection }
+import ./src/choices
+import ./src/selection
 
 // A score, or none for a failure.
 pub data Answer { id: Id, score: Int? }
@@ -101,6 +103,22 @@ pub fn nothing_is_made_up(
   }
 
   (optimiser, log)
+}
+
+// Once a generation has been answered, it can always move on.
+pub fn can_always_advance(edit optimiser: Optimiser<Text, Int>) {
+  proved require optimiser.waiting() == 0
+
+  claim succeeds and optimiser.waiting() > 0
+  claim terminates
+  claim never panics except [
+    genetic.counter_is_full,
+    selection.no_such_rank,
+    choices.choose,
+    "deep recursion",
+  ]
+
+  optimiser.advance()
 }
 
 // A proof covers the comparisons that the package stores, so this stores both of the stock ones.

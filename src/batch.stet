@@ -54,6 +54,15 @@ pub fn Batch.add_all<C: Owned + Copy, S: Owned + Equal>(
 ) {
   claim if (old self).is_untouched() { @is_untouched() }
   claim if (old self).obeys(constraints) { @obeys(constraints) }
+  claim @first_id == old @first_id and @slots.size == old @slots.size + (old candidates).size
+  claim if (old self).covers_islands(island) and not (old candidates).is_empty() {
+    @covers_islands(island + 1) and @count_from(island) == (old candidates).size
+  }
+
+  claim every other: Size {
+    @count_from(other)
+      == (old self).count_from(other) + if other == island { (old candidates).size } else { 0 }
+  }
 
   for unrepaired in take candidates {
     var candidate = unrepaired
@@ -145,6 +154,8 @@ pub fn Batch.best<C: Owned + Copy, S: Owned + Copy + Equal>(
 pub data Results<C: Owned, S: Owned> { scored: List<Scored<C, S>> = [], failed: List<C> = [] }
 
 pub fn Batch.into_results(take self, island_count: Size) -> List<Results<C, S>> {
+  proved require @waiting == 0 and @covers_islands(island_count)
+
   spec slots = old @slots
 
   claim result.size == island_count
@@ -199,6 +210,23 @@ pub spec fn Batch.obeys<C: Owned + Copy, S: Owned + Equal>(
   every slot in @slots {
     if slot is :waiting(entry) { is_enforced(constraints, entry.candidate, entry.violation) }
   }
+}
+
+spec fn island_of<C: Owned, S: Owned>(slot: Slot<C, S>) -> Size {
+  match slot {
+    :waiting(entry) | :failed(entry) => entry.island
+    :scored(scored) => scored.island
+  }
+}
+
+pub spec fn Batch.count_from(self, island: Int) -> Int {
+  @slots.count(slot => island_of(slot) == island)
+}
+
+// Whether each of these islands has a candidate here, and no other island does.
+pub spec fn Batch.covers_islands(self, island_count: Int) -> Bool {
+  (every slot in @slots { island_of(slot) < island_count })
+    and every at in 0..island_count { @count_from(at) > 0 }
 }
 
 pub spec fn Batch.is_untouched(self) -> Bool {

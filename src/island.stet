@@ -63,18 +63,7 @@ pub fn Population.admit(
   proved require are_rankable(newcomers)
 
   claim @members.size == min(@size, old @members.size + (old newcomers).size)
-  claim every member in @members {
-    is_among(member, old @members) or is_among(member, old newcomers)
-  }
-
-  // The island's best doesn't get worse, and no newcomer that's better is turned away.
-  claim if is_consistent(is_better) {
-    is_best_first(@members, is_better) and @is_led_as_well_as(old self, is_better)
-  }
-
-  claim if is_consistent(is_better) {
-    every newcomer in old newcomers { is_as_good(@members.first(), newcomer, is_better) }
-  }
+  claim @has_admitted(old self, old newcomers, is_better)
 
   @members.truncate(max(@elites, @size - newcomers.size))
 
@@ -91,6 +80,8 @@ pub fn Population.admit(
 // breeds from the candidates that just `failed`, in the hope that some of their children won't.
 pub fn Population.breed<C: Owned + Copy, S: Owned + Equal>(edit self, failed: [C]) -> List<C> {
   require not (@members.is_empty() and failed.is_empty())
+
+  claim result.size == @children and identical(self, Population { ..old self, rng: @rng })
 
   var parents = List<read C>()
   if @members.is_empty() {
@@ -109,4 +100,24 @@ pub spec fn Population.is_led_as_well_as(
   is_better: fn(S, S) -> Bool,
 ) -> Bool {
   before.members.is_empty() or is_as_good(@members.first(), before.members[0], is_better)
+}
+
+// Whether this is a fair outcome of offering `newcomers` to the island as it was `before`. Nobody
+// else joins, the best doesn't get worse, and no newcomer that's better than it is turned away.
+pub spec fn Population.has_admitted(
+  self,
+  before: Population<C, S>,
+  newcomers: [Scored<C, S>],
+  is_better: fn(S, S) -> Bool,
+) -> Bool {
+  @children == before.children
+    and @members.is_empty() == (before.members.is_empty() and newcomers.is_empty())
+    and (every member in @members {
+      is_among(member, before.members) or is_among(member, newcomers)
+    })
+    and if is_consistent(is_better) {
+      is_best_first(@members, is_better)
+        and @is_led_as_well_as(before, is_better)
+        and every newcomer in newcomers { is_as_good(@members.first(), newcomer, is_better) }
+    }
 }

@@ -28,6 +28,8 @@ pub data Migration {
 
 // Returns an island that the pattern names, but that isn't one of the `island_count`.
 pub fn unknown_island(pattern: Pattern, island_count: Size) -> Size? {
+  claim (result is none) == stays_within(pattern, island_count)
+
   :routes(routes) = pattern else return none
   routes.map(((from, to)) => max(from, to)).first_where(island => island >= island_count)
 }
@@ -60,11 +62,18 @@ pub fn migrate<C: Owned + Copy, S: Owned + Copy + Equal>(
   is_better: fn(S, S) -> Bool,
   edit rng: Rng,
 ) {
+  proved require stays_within(migration.pattern, populations.size)
+
   claim every at, population in populations {
     every member in population.members {
       is_among(member, (old populations)[at].members)
         or is_sent(migration, old populations, at, member)
     }
+  }
+
+  claim every at, before in old populations {
+    populations[at].children == before.children
+      and (before.members.is_empty() or not populations[at].members.is_empty())
   }
 
   claim if is_consistent(is_better) {
@@ -99,6 +108,8 @@ fn gather_migrants<C: Owned + Copy, S: Owned + Copy + Equal>(
   populations: [Population<C, S>],
   edit rng: Rng,
 ) -> List<List<Scored<C, S>>> {
+  proved require stays_within(migration.pattern, populations.size)
+
   claim result.size == populations.size and are_sent(migration, populations, result)
 
   var arrivals = List.filled_by(populations.size, _ => List<Scored<C, S>>())
@@ -119,6 +130,11 @@ fn gather_migrants<C: Owned + Copy, S: Owned + Copy + Equal>(
   }
 
   arrivals
+}
+
+pub spec fn stays_within(pattern: Pattern, island_count: Size) -> Bool {
+  :routes(routes) = pattern else return true
+  every route in routes { route.0 < island_count and route.1 < island_count }
 }
 
 // Whether the pattern ever sends migrants this way.

@@ -43,11 +43,13 @@ pub fn pick(selection: Selection, count: Count, edit rng: Rng) -> Int {
     :one_of(choices) => pick(choose(choices, edit rng), count, edit rng)
     :custom(pick_rank) => {
       rank = pick_rank(count, edit rng)
-      if rank < 0 or rank >= count { panic("a custom selection picked a rank that no member has") }
+      if rank < 0 or rank >= count { no_such_rank() }
       rank
     }
   }
 }
+
+fn no_such_rank() -> never { panic("a custom selection picked a rank that no member has") }
 
 fn best_count(share: Share, count: Count) -> Count {
   claim result <= count

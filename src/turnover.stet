@@ -1,0 +1,70 @@
+// Passes a generation's results to the islands, and collects their next batch.
+
+import ./batch { Batch, Results }
+import ./constraint { Constraint }
+import ./island { Population }
+import ./ranking { are_rankable, is_consistent }
+
+// Moves each island's scored candidates out of `results`, and into its population.
+pub fn admit_children<C: Owned, S: Owned + Equal>(
+  edit populations: [Population<C, S>],
+  edit results: [Results<C, S>],
+  is_better: fn(S, S) -> Bool,
+) {
+  proved require results.size == populations.size
+    and every own in results { are_rankable(own.scored) }
+
+  claim every at in 0..populations.size {
+    populations[at].has_admitted((old populations)[at], (old results)[at].scored, is_better)
+      and identical(results[at].failed, (old results)[at].failed)
+  }
+
+  for at, edit population in populations {
+    invariant every later in at..populations.size {
+      identical(populations[later], (old populations)[later])
+        and identical(results[later], (old results)[later])
+    }
+
+    invariant every done in 0..at {
+      populations[done].has_admitted((old populations)[done], (old results)[done].scored, is_better)
+        and identical(results[done].failed, (old results)[done].failed)
+    }
+
+    population.admit(replace(edit results[at].scored, []), is_better)
+  }
+}
+
+pub fn breed_batch<C: Owned + Copy, S: Owned + Equal>(
+  first_id: Size,
+  edit populations: [Population<C, S>],
+  results: [Results<C, S>],
+  constraints: [Constraint<C>],
+) -> Batch<C, S> {
+  // Every island has somebody to breed from.
+  proved require results.size == populations.size and every at, population in populations {
+    not (population.members.is_empty() and results[at].failed.is_empty())
+  }
+
+  claim result.first_id == first_id and result.is_untouched() and result.obeys(constraints)
+  claim result.covers_islands(populations.size)
+  claim every at, population in old populations {
+    result.count_from(at) == population.children
+      and identical(populations[at].members, population.members)
+  }
+
+  var batch = Batch<C, S>.new(first_id)
+  for at, edit population in populations {
+    invariant batch.first_id == first_id and batch.is_untouched() and batch.obeys(constraints)
+    invariant batch.covers_islands(at)
+    invariant every done in 0..at { batch.count_from(done) == (old populations)[done].children }
+    invariant every other, before in old populations {
+      identical(populations[other].members, before.members)
+        and populations[other].children == before.children
+    }
+
+    children = population.breed(results[at].failed)
+    batch.add_all(at, children, constraints, edit population.rng)
+  }
+
+  batch
+}
