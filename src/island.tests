@@ -51,3 +51,10 @@ test "failed candidates only breed while there's no member" {
   admit_numbers(edit population, [5])
   expect population.breed([7]) == [5, 5, 5]
 }
+
+test "failed candidates have no rank, so the selection doesn't apply to them" {
+  island = Island<Int> { starters: [0], operator: :sequence([]), selection: :tournament(99) }
+  var population = Population<Int, Int>.new(Island { ..island, children: 3000 }, random.new(1))
+  children = population.breed([7, 8, 9])
+  expect [7, 8, 9].all(parent => 900 < children.count(child => child == parent) < 1100)
+}
