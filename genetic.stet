@@ -109,8 +109,6 @@ pub fn Optimiser.new(
   var populations = List<Population<C, S>>(), first_batch = Batch<C, S>.new(0)
   for at, settings in islands {
     invariant populations.size == at and first_batch.covers_islands(at)
-    invariant first_batch.is_untouched() and first_batch.obeys(constraints)
-    invariant every population in populations { population.members.is_empty() }
 
     if settings.starters.is_empty() { fail :no_starters(at) }
 

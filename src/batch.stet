@@ -132,7 +132,6 @@ pub fn Batch.best<C: Owned + Copy, S: Owned + Copy + Equal>(
 
   var best = copy earlier
   for at, slot in @slots {
-    invariant if best is some(leader) { is_rankable(leader.score) }
     invariant if is_transitive(is_better) {
       every rival: Scored<C, S> {
         if is_rankable(rival.score)

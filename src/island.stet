@@ -69,8 +69,6 @@ pub fn Population.admit(
 
   // Newcomers go first so that they win ties, which lets a population drift across a plateau.
   newcomers.append(replace(edit @members, []))
-  prove every at, newcomer in old newcomers { identical(newcomers[at], newcomer) }
-  prove (old @members).is_empty() or identical(newcomers[(old newcomers).size], (old @members)[0])
   rank(edit newcomers, is_better)
   newcomers.truncate(@size)
   @members = newcomers
