@@ -72,8 +72,7 @@ pub type Optimiser<C: Owned + Copy, S: Owned + Copy + Equal> {
 }
   claim if @earlier_best is some(best) { ranking.is_rankable(best.score) }
 
-  // `advance` relies on these. With no candidate in the batch, an island might have nobody to
-  // breed.
+  // These keep `advance` from panicking. An island with no candidate might have nobody to breed.
   claim not @populations.is_empty() and @batch.covers_islands(@populations.size)
   claim migrations.stays_within(@migration.pattern, @populations.size)
 
@@ -95,6 +94,17 @@ pub fn Optimiser.new(
   claim if succeeds { identical(result.is_better, old is_better) }
   claim if succeeds {
     identical(result.constraints, old constraints) and result.obeys_constraints()
+  }
+
+  claim if succeeds {
+    identical(result.migration, old migration) and result.island_count() == islands.size
+  }
+
+  claim if succeeds {
+    every at, settings in islands {
+      result.populations[at].size == (settings.size else settings.starters.size)
+        and result.populations[at].children == (settings.children else result.populations[at].size)
+    }
   }
 
   claim if succeeds {
@@ -244,7 +254,10 @@ pub fn Optimiser.advance(edit self) fails Waiting uses nothing {
 
   claim if succeeds { @waiting() > 0 }
   claim if succeeds {
-    every at, population in old @populations { @batch.count_from(at) == population.children }
+    every at, population in old @populations {
+      @batch.count_from(at) == population.children
+        and @populations[at].children == population.children
+    }
   }
 
   // Nobody from another island joins one unless it's time for migrants to move.

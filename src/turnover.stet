@@ -49,6 +49,7 @@ pub fn breed_batch<C: Owned + Copy, S: Owned + Equal>(
   claim result.covers_islands(populations.size)
   claim every at, population in old populations {
     result.count_from(at) == population.children
+      and populations[at].children == population.children
       and identical(populations[at].members, population.members)
   }
 
