@@ -1,10 +1,12 @@
 # Notes
 
 ## Open questions
+- SPEC.md doesn't say what a score comparison has to meet. Here both wins and ties have to carry over, as README.md explains, which rules out Pareto dominance. Under dominance rule 3 still holds, but an island may drop its best, against rule 7, and nothing reports that. Supporting it would take another way of ranking an island, such as by fronts. Is that wanted?
 - SPEC.md doesn't say how two infeasible candidates rank. Here the smaller total violation wins, and the score only breaks a tie.
 - SPEC.md doesn't say what a score that holds a NaN means. It can't be ranked, so it's refused, and the candidate waits for another score or to be marked failed.
 
 ## Rules that must always hold
+These hold for every comparison that README.md allows.
 1. With the same seed, functions and scores, I get the same generations, in whatever order my scores arrive.
 2. A generation never moves on until I've scored each of its candidates or marked it failed, and it always can once I have.
 3. The best candidate that I've scored is never lost, not even in the middle of a generation.
@@ -23,4 +25,4 @@
 - Migrants move after the generation's children have been admitted, and before the next are bred. They all leave before any arrive, and an island that already has one doesn't get it twice.
 - A candidate's `island` is where it was born, even after it migrates.
 - A copy of an optimiser carries on exactly as the original would.
-- Only the low 64 bits of the seed count. `reals.gaussian` uses `Rng.normal`, whose last digits may change from one release of Stet to the next.
+- Only the low 64 bits of the seed count. `reals.gaussian` uses `Rng.normal`, whose last digits may change from one release of Stet to the next. So may the run that an inconsistent comparison gives, since it depends on how Stet sorts.

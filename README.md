@@ -56,9 +56,22 @@ fn main() {
 | `best()` | The best so far, including the current batch, all of which it reads. It's none until something is scored. |
 | `generation`, `island_count()`, `members(island)` | Where the run has got to. An island's members come best first. |
 
-A score can be of any type that has `==`. `is_better(a, b)` has to be a consistent order, as `lower_is_better` and `higher_is_better` are for numbers and tuples. The smaller violation ranks higher, so feasible candidates come first, and scores decide between equal violations.
+A score can be of any type that has `==`. The smaller violation ranks higher, so feasible candidates come first, and scores decide between equal violations.
 
-Ids are plain numbers that count up from 0 and repeat with the seed. So to resume a long run, keep a log of the answers, and give them to a new optimiser with the same settings. For the same reason, an optimiser can't tell its own ids from another's.
+Ids are plain numbers that count up from 0 and repeat with the seed. So to resume a long run, keep a log of the answers, and give them to a new optimiser with the same settings. For the same reason, an optimiser can't tell its own ids from another's. A log only fits a release that breeds the same candidates from a seed. tests/replay.tests pins some, so that a change is noticed.
+
+## What a comparison has to meet
+
+Score a *beats* score b if `is_better(a, b)` is true and `is_better(b, a)` is false. If it says the same both ways round, they *tie*, so `<=` works as well as `<`. It has to be a *consistent order*, which means that for any three scores that hold no NaN:
+
+1. **Wins carry over.** If a beats b and b beats c, then a beats c.
+2. **Ties carry over.** If a ties with b and b ties with c, then a ties with c.
+
+`lower_is_better` and `higher_is_better` meet both, for numbers and tuples of them. So does any comparison that works out such a key from each score, and compares the keys.
+
+Pareto dominance only meets the first, and so does "better by more than 0.1". Under dominance, (9, 0) ties with (5, 5) and with (1, 1), which don't tie with each other. With such a comparison, no score that you gave beats `best()`, but an island may put its members in the wrong order and drop its best. Compare tuples or a weighted sum instead, or round each score before you compare.
+
+The package doesn't check your comparison.
 
 ## The pieces
 
@@ -85,14 +98,39 @@ The optimiser's own work is about 60 ms for a generation of 100,000 candidates o
 
 ## What's proved
 
+With any comparison:
+
 - A score is accepted exactly when its candidate is pending and it holds no NaN, and a failure exactly when its candidate is pending. That candidate then stops being pending, and no other does. A refusal changes nothing.
 - Answers for two candidates leave exactly the same state in either order. The package can't reach a clock or any other outside source, so that state decides the next generation.
-- `advance` fails exactly when a candidate is pending, and then changes nothing. A new generation's ids are past the end of the last one's.
-- Once a candidate is scored, `best()` is at least as good, whatever answers and generations follow, provided that `is_better` is transitive. Ending a generation doesn't change it.
-- A feasible candidate outranks an infeasible one, whatever their scores, and a violation is worked out as 0 exactly when the repaired candidate meets every measure.
+- `advance` fails exactly when a candidate is pending, and then changes nothing. Otherwise the new batch has as many candidates from each island as its `children` says, so it's never empty, and its ids are past the end of the last one's.
+- Once a generation is answered, `advance` comes to an end without a panic of its own, apart from the four that are listed below.
+- Each candidate that `pending()` hands out is what your repairs, run in order, made of some candidate. Its violation was worked out on what they left, and is 0 exactly when that meets every measure.
+- `best()` and each island's members are candidates that `pending()` handed out, each with its own violation and the score that was accepted for it. Ending a generation doesn't change `best()`.
+- When two candidates are compared, a feasible one outranks an infeasible one, whatever their scores.
+- When no migration is due, or `migrants` is 0, an island's members are its earlier members or its own children. A migration only adds some of the first `migrants` members of an island that the pattern lets send to it.
 
-The proofs are checked for the types and functions in proved.stet and the demos, and the two about several calls for Text candidates with Int scores. They cover calls that return, and not one in which a function of yours panics.
+If wins carry over:
 
-The rest is only tested: that `best()` is the very candidate that earned its score, that each candidate is handed out repaired and with its own violation, who survives on an island, migration, the odds of selections and operators, and the stock operators. Generated runs compare shuffled and repeated scores with orderly ones, and `best()` with a log of every score.
+- Once a candidate is scored, `best()` is at least as good, whatever answers and generations follow. So it's feasible if any scored candidate was.
+
+If ties carry over too, which is proved of the two stock comparisons on Int and F64:
+
+- When a generation ends, each island's members are in order, best first. The first is at least as good as the one that was first before, and as each of the island's scored children. A migration doesn't make it worse.
+
+### Where the proofs stop
+
+- They're checked for the types and functions in proved.stet, the demos and test/large.stet, and not for every type. proved.stet has Text candidates with Int scores, a comparison that can be any at all on 256 kinds of score, and operators and constraints that follow arbitrary tables. What's said of several calls, or of panics, is only proved for those.
+- They cover calls that return, and not one in which a function of yours panics or never ends.
+- `advance` may still panic if a custom selection picks a rank that no member has, if schemes or operators are nested deeply enough to fill the stack, or after 2^56 candidates. The fourth is a weighted choice that finds nothing to choose, and it's only tested that this can't happen. Running out of memory isn't covered.
+
+### What's only tested
+
+- Who survives on an island besides its best, that migrants do move when they're due, and which routes `:random` draws. Generated runs compare these with a plain model, under generated consistent orders.
+- That an island breeds from its own members, by its own selection and operator, with random numbers of its own.
+- That the first batch is the starters, that `pending()` is in order of ids, and that a violation above 0 is the sum of the measures.
+- Who wins a tie, the defaults, the odds of selections and operators, the stock operators, and what `score_pending` answers.
+- The exact candidates that a seed gives, for each migration pattern and stock operator.
+
+Generated runs also compare shuffled and repeated scores with orderly ones, and `best()` with a log of every score.
 
 These are checked at run time, and panic: a weight, probability or count that's out of range, an island that `members` doesn't have, a rank from a custom selection that no member has, and lists of different lengths in `reals`.
