@@ -71,6 +71,7 @@ pub type Optimiser<C: Owned + Copy, S: Owned + Copy + Equal> {
   earlier_best: Scored<C, S>?,
 }
   claim if @earlier_best is some(best) { ranking.is_rankable(best.score) }
+  claim migrations.have_rankable_members(@populations)
 
   // These keep `advance` from panicking. An island with no candidate might have nobody to breed.
   claim not @populations.is_empty() and @batch.covers_islands(@populations.size)

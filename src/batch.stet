@@ -14,6 +14,13 @@ pub data Entry<C: Owned> { id: Id, island: Size, candidate: C, violation: Violat
 
 pub type Slot<C: Owned, S: Owned> = waiting(Entry<C>) | scored(Scored<C, S>) | failed(Entry<C>)
 
+fn island_of<C: Owned, S: Owned>(slot: Slot<C, S>) -> Size {
+  match slot {
+    :waiting(entry) | :failed(entry) => entry.island
+    :scored(scored) => scored.island
+  }
+}
+
 // Why a score or a failure wasn't accepted.
 pub type Refusal = unknown(Id) | repeated(Id) | not_a_number(Id)
 
@@ -117,11 +124,12 @@ pub fn Batch.best<C: Owned + Copy, S: Owned + Copy + Equal>(
   earlier: Scored<C, S>?,
   is_better: fn(S, S) -> Bool,
 ) -> Scored<C, S>? {
-  proved require if earlier is some(scored) { is_rankable(scored.score) }
-
   claim if @is_untouched() { identical(result, earlier) }
   claim identical(result, earlier) or (result is some(found) and @has_scored(found))
-  claim if is_transitive(is_better) {
+  spec is_orderly = is_transitive(is_better)
+    and if earlier is some(scored) { is_rankable(scored.score) }
+
+  claim if is_orderly {
     every rival: Scored<C, S> {
       if is_rankable(rival.score)
           and (is_as_good(earlier, rival, is_better) or @has_scored(rival)) {
@@ -132,7 +140,7 @@ pub fn Batch.best<C: Owned + Copy, S: Owned + Copy + Equal>(
 
   var best = copy earlier
   for at, slot in @slots {
-    invariant if is_transitive(is_better) {
+    invariant if is_orderly {
       every rival: Scored<C, S> {
         if is_rankable(rival.score)
             and (is_as_good(earlier, rival, is_better) or holds(@slots[..at], rival)) {
@@ -153,7 +161,7 @@ pub fn Batch.best<C: Owned + Copy, S: Owned + Copy + Equal>(
 pub data Results<C: Owned, S: Owned> { scored: List<Scored<C, S>> = [], failed: List<C> = [] }
 
 pub fn Batch.into_results(take self, island_count: Size) -> List<Results<C, S>> {
-  proved require @waiting == 0 and @covers_islands(island_count)
+  require @waiting == 0 and @slots.all(slot => island_of(slot) < island_count)
 
   spec slots = old @slots
 
@@ -208,13 +216,6 @@ pub spec fn Batch.obeys<C: Owned + Copy, S: Owned + Equal>(
 ) -> Bool {
   every slot in @slots {
     if slot is :waiting(entry) { is_enforced(constraints, entry.candidate, entry.violation) }
-  }
-}
-
-spec fn island_of<C: Owned, S: Owned>(slot: Slot<C, S>) -> Size {
-  match slot {
-    :waiting(entry) | :failed(entry) => entry.island
-    :scored(scored) => scored.island
   }
 }
 

@@ -33,7 +33,6 @@ pub type Population<C: Owned, S: Owned + Equal> {
   // The best comes first.
   pub readonly members: List<Scored<C, S>>,
 }
-  claim are_rankable(@members)
 
 pub fn Population.new<C: Owned + Copy, S: Owned + Equal>(
   island: Island<C>,
@@ -60,8 +59,6 @@ pub fn Population.admit(
   take newcomers: List<Scored<C, S>>,
   is_better: fn(S, S) -> Bool,
 ) {
-  proved require are_rankable(newcomers)
-
   claim @members.size == min(@size, old @members.size + (old newcomers).size)
   claim @has_admitted(old self, old newcomers, is_better)
 
@@ -113,7 +110,7 @@ pub spec fn Population.has_admitted(
     and (every member in @members {
       is_among(member, before.members) or is_among(member, newcomers)
     })
-    and if is_consistent(is_better) {
+    and if is_consistent(is_better) and are_rankable(before.members) and are_rankable(newcomers) {
       is_best_first(@members, is_better)
         and @is_led_as_well_as(before, is_better)
         and every newcomer in newcomers { is_as_good(@members.first(), newcomer, is_better) }

@@ -62,7 +62,7 @@ pub fn migrate<C: Owned + Copy, S: Owned + Copy + Equal>(
   is_better: fn(S, S) -> Bool,
   edit rng: Rng,
 ) {
-  proved require stays_within(migration.pattern, populations.size)
+  require unknown_island(migration.pattern, populations.size) is none
 
   claim every at, population in populations {
     every member in population.members {
@@ -76,7 +76,7 @@ pub fn migrate<C: Owned + Copy, S: Owned + Copy + Equal>(
       and (before.members.is_empty() or not populations[at].members.is_empty())
   }
 
-  claim if is_consistent(is_better) {
+  claim if is_consistent(is_better) and have_rankable_members(old populations) {
     every at, population in populations {
       is_best_first(population.members, is_better)
         and population.is_led_as_well_as((old populations)[at], is_better)
@@ -108,7 +108,7 @@ fn gather_migrants<C: Owned + Copy, S: Owned + Copy + Equal>(
   populations: [Population<C, S>],
   edit rng: Rng,
 ) -> List<List<Scored<C, S>>> {
-  proved require stays_within(migration.pattern, populations.size)
+  require unknown_island(migration.pattern, populations.size) is none
 
   claim result.size == populations.size and are_sent(migration, populations, result)
 
@@ -135,6 +135,12 @@ fn gather_migrants<C: Owned + Copy, S: Owned + Copy + Equal>(
 pub spec fn stays_within(pattern: Pattern, island_count: Size) -> Bool {
   :routes(routes) = pattern else return true
   every route in routes { route.0 < island_count and route.1 < island_count }
+}
+
+pub spec fn have_rankable_members<C: Owned, S: Owned + Equal>(
+  populations: [Population<C, S>],
+) -> Bool {
+  every population in populations { are_rankable(population.members) }
 }
 
 // Whether the pattern ever sends migrants this way.
@@ -166,7 +172,6 @@ spec fn are_sent<C: Owned, S: Owned + Equal>(
   arrivals: [List<Scored<C, S>>],
 ) -> Bool {
   every to, migrants in arrivals {
-    are_rankable(migrants)
-      and every migrant in migrants { is_sent(migration, populations, to, migrant) }
+    every migrant in migrants { is_sent(migration, populations, to, migrant) }
   }
 }

@@ -38,12 +38,10 @@ pub fn rank<C: Owned, S: Owned + Equal>(
   edit group: List<Scored<C, S>>,
   is_better: fn(S, S) -> Bool,
 ) {
-  proved require are_rankable(group)
-
-  claim group.size == old group.size and are_rankable(group)
+  claim group.size == old group.size
   claim every scored in group { is_among(scored, old group) }
-  claim if is_consistent(is_better) { is_best_first(group, is_better) }
-  claim if is_consistent(is_better) {
+  claim if is_consistent(is_better) and are_rankable(old group) { is_best_first(group, is_better) }
+  claim if is_consistent(is_better) and are_rankable(old group) {
     every scored in old group { is_as_good(group.first(), scored, is_better) }
   }
 

@@ -3,7 +3,6 @@
 import ./batch { Batch, Results }
 import ./constraint { Constraint }
 import ./island { Population }
-import ./ranking { are_rankable, is_consistent }
 
 // Moves each island's scored candidates out of `results`, and into its population.
 pub fn admit_children<C: Owned, S: Owned + Equal>(
@@ -11,8 +10,7 @@ pub fn admit_children<C: Owned, S: Owned + Equal>(
   edit results: [Results<C, S>],
   is_better: fn(S, S) -> Bool,
 ) {
-  proved require results.size == populations.size
-    and every own in results { are_rankable(own.scored) }
+  require results.size == populations.size
 
   claim every at in 0..populations.size {
     populations[at].has_admitted((old populations)[at], (old results)[at].scored, is_better)
@@ -41,7 +39,7 @@ pub fn breed_batch<C: Owned + Copy, S: Owned + Equal>(
   constraints: [Constraint<C>],
 ) -> Batch<C, S> {
   // Every island has somebody to breed from.
-  proved require results.size == populations.size and every at, population in populations {
+  require results.size == populations.size and every at, population in populations {
     not (population.members.is_empty() and results[at].failed.is_empty())
   }
 
