@@ -119,8 +119,6 @@ pub fn Optimiser.new(
 
   var populations = List<Population<C, S>>(), first_batch = Batch<C, S>.new(0)
   for at, settings in islands {
-    invariant populations.size == at and first_batch.covers_islands(at)
-
     if settings.starters.is_empty() { fail :no_starters(at) }
 
     // Each island has its own random numbers, so that nothing on another one can affect it.

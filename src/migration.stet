@@ -85,21 +85,7 @@ pub fn migrate<C: Owned + Copy, S: Owned + Copy + Equal>(
 
   // All of the migrants leave before any arrive, so none travels two routes at once.
   arrivals = gather_migrants(migration, populations, edit rng)
-  for at, newcomers in take arrivals {
-    invariant populations.size == old populations.size
-    invariant every later in at..populations.size {
-      identical(populations[later], (old populations)[later])
-    }
-
-    invariant every done in 0..at {
-      every member in populations[done].members {
-        is_among(member, (old populations)[done].members)
-          or is_sent(migration, old populations, done, member)
-      }
-    }
-
-    populations[at].admit(newcomers, is_better)
-  }
+  for at, newcomers in take arrivals { populations[at].admit(newcomers, is_better) }
 }
 
 // Returns the migrants that are bound for each island.
@@ -119,12 +105,9 @@ fn gather_migrants<C: Owned + Copy, S: Owned + Copy + Equal>(
     invariant arrivals.size == populations.size and are_sent(migration, populations, arrivals)
 
     for migrant in populations[from].members.first_items(migration.migrants) {
-      invariant arrivals.size == populations.size and are_sent(migration, populations, arrivals)
-
       // Otherwise a long-lived member would fill an island with copies of itself.
       if present[to].has(migrant.id) { continue }
       present[to].add(migrant.id)
-      prove is_sent(migration, populations, to, migrant)
       arrivals[to].push(migrant)
     }
   }

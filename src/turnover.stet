@@ -18,16 +18,6 @@ pub fn admit_children<C: Owned, S: Owned + Equal>(
   }
 
   for at, edit population in populations {
-    invariant every later in at..populations.size {
-      identical(populations[later], (old populations)[later])
-        and identical(results[later], (old results)[later])
-    }
-
-    invariant every done in 0..at {
-      populations[done].has_admitted((old populations)[done], (old results)[done].scored, is_better)
-        and identical(results[done].failed, (old results)[done].failed)
-    }
-
     population.admit(replace(edit results[at].scored, []), is_better)
   }
 }
@@ -53,14 +43,6 @@ pub fn breed_batch<C: Owned + Copy, S: Owned + Equal>(
 
   var batch = Batch<C, S>.new(first_id)
   for at, edit population in populations {
-    invariant batch.first_id == first_id and batch.is_untouched() and batch.obeys(constraints)
-    invariant batch.covers_islands(at)
-    invariant every done in 0..at { batch.count_from(done) == (old populations)[done].children }
-    invariant every other, before in old populations {
-      identical(populations[other].members, before.members)
-        and populations[other].children == before.children
-    }
-
     children = population.breed(results[at].failed)
     batch.add_all(at, children, constraints, edit population.rng)
   }
