@@ -69,7 +69,7 @@ Score a *beats* score b if `is_better(a, b)` is true and `is_better(b, a)` is fa
 
 `lower_is_better` and `higher_is_better` meet both, for numbers and tuples of them. So does any comparison that works out such a key from each score, and compares the keys.
 
-Pareto dominance only meets the first, and so does "better by more than 0.1". Under dominance, (9, 0) ties with (5, 5) and with (1, 1), which don't tie with each other. With such a comparison, no score that you gave beats `best()`, but an island may put its members in the wrong order and drop its best. Compare tuples or a weighted sum instead, or round each score before you compare.
+Pareto dominance only meets the first, and so does "better by more than 0.1". Under dominance, (9, 0) ties with (5, 5) and with (1, 1), which don't tie with each other. With such a comparison, no candidate that you scored ranks above `best()`, but an island may put its members in the wrong order and drop its best. Compare tuples or a weighted sum instead, or round each score before you compare.
 
 The package doesn't check your comparison.
 
