@@ -23,6 +23,7 @@ expect crosses("abc", "ABC", one_point) == ["aBC", "abC"]
 expect crosses("abc", "ABC", two_point) == ["ABC", "ABc", "Abc", "aBC", "aBc", "abC"]
 expect crosses("ab", "AB", uniform) == ["AB", "Ab", "aB", "ab"]
 expect crosses("abc", "cba", order_crossover) == ["abc", "acb", "bac", "cba"]
+expect crosses("aba", "aba", order_crossover) == ["aba"]
 expect outcomes("abc", swap_two) == ["acb", "bac", "cba"]
 expect outcomes("abcd", reverse_run) == ["abdc", "acbd", "adcb", "bacd", "cbad", "dcba"]
 
