@@ -64,3 +64,19 @@ test "the operators for orderings neither lose a gene nor add one" (
   reverse_run(edit child, edit rng)
   expect child.sorted() == parent.sorted()
 }
+
+// A crossover that broke this would act as a mutation, and a population could never settle.
+test "parents that differ only in the order of their middles pass on both of their ends" (
+  head: List<Stop>,
+  middle: List<Stop>,
+  tail: List<Stop>,
+  seed: Int,
+) {
+  cross: fn(edit List<Stop>, List<Stop>, edit Rng) =
+    each(one_point<Stop>, two_point<Stop>, uniform<Stop>, order_crossover<Stop>)
+
+  var rng = random.new(seed), shuffled = copy middle, child = head + middle + tail
+  rng.shuffle(edit shuffled)
+  cross(edit child, head + shuffled + tail, edit rng)
+  expect child.first_items(head.size) == head and child.last_items(tail.size) == tail
+}
