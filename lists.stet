@@ -31,25 +31,42 @@ pub fn uniform<T: Owned + Copy>(edit child: List<T>, mate: List<T>, edit rng: Rn
 
 // The crossover for orderings, such as routes. It keeps a random run of the child in place, and
 // puts the other genes in the order that the mate has them, followed by any that the mate lacks.
+// If a gene is repeated, its nth copy in the child stands for its nth copy in the mate.
 pub fn order_crossover<T: Owned + Copy + Key>(edit child: List<T>, mate: List<T>, edit rng: Rng) {
   if child.is_empty() { return }
   (start, end) = two_different(child.size + 1, edit rng)
   others = child[..start] + child[end..]
 
-  // Genes are counted, since an ordering may have the same one several times.
-  var unplaced = Map<T, Int>()
-  for gene in others { unplaced.increment(gene) }
+  var unmatched = Map<T, Copies>()
+  for gene in child[..start] { unmatched.get_or_insert(gene, Copies {}).before += 1 }
+  for gene in child[end..] { unmatched.get_or_insert(gene, Copies {}).after += 1 }
+  for gene in child[start..end] {
+    if edit unmatched.get(gene) is some(copies) { copies.within += 1 }
+  }
 
   var at = 0
-  for gene in mate + others {
-    edit count = unplaced.get(gene) else continue
-    if count == 0 { continue }
-    count -= 1
+  for source, gene in mate + others {
+    edit copies = unmatched.get(gene) else continue
+    if copies.before > 0 {
+      copies.before -= 1
+    } else if copies.within > 0 and source < mate.size {
+      // The mate's copy stands for one that's already in place.
+      copies.within -= 1
+      continue
+    } else if copies.after > 0 {
+      copies.after -= 1
+    } else {
+      continue
+    }
+
     if at == start { at = end }
     child[at] = gene
     at += 1
   }
 }
+
+// How many copies of a gene lie before, within and after the run that's kept.
+data Copies { before: Int = 0, within: Int = 0, after: Int = 0 }
 
 // Swaps the genes at two different positions.
 pub fn swap_two<T: Owned>(edit genes: List<T>, edit rng: Rng) {

@@ -114,10 +114,17 @@ fn with_digits(edit genes: List<u8>, edit rng: Rng) {
   lists.mutate_genes(edit genes, edit rng, 0.3, any_digit)
 }
 
+// The mate has one b too many, and lacks an a.
+fn cross_repeats(edit genes: List<u8>, edit rng: Rng) {
+  genes = copy "abcabcab".bytes
+  lists.order_crossover(edit genes, copy "bbccabab".bytes, edit rng)
+}
+
 expect crossed("ABCDEFGH", lists.one_point) == "abcdeFGH abcdEFGH abcdeFGH abcDEFGH"
 expect crossed("ABCDEFGH", lists.two_point) == "abcdEFgh abcDEfgh aBCDEFgh ABCDefgh"
 expect crossed("ABCDEFGH", lists.uniform) == "abcDeFGH abcdefgh ABCDEFgH ABCdefGh"
 expect crossed("hgfedcba", lists.order_crossover) == "hgdcefba hgfdecba hbcdefga abcdhgfe"
+expect words(cross_repeats) == "bcabbcaa bccababa abcabcba abcabcba"
 expect words(lists.swap_two) == "abcfedgh abedcfgh afcdebgh dbcaefgh"
 expect words(lists.reverse_run) == "abcfedgh abedcfgh afedcbgh dcbaefgh"
 expect words(with_digits) == "abcde0gh abcdefg4 0bcdef3h ab8def2h"
