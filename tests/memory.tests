@@ -1,6 +1,7 @@
 // A run's memory has to stay in proportion to its population, since a candidate may be large.
 
-import genetic { Island, Migration, Optimiser, Pattern }
+import genetic { Island, Migration, Optimiser, Pattern, Route }
+import random
 import tasks
 
 type Weights = List<u8>
@@ -25,3 +26,27 @@ fn exchange_within_memory(size: genetic.Count, pattern: Pattern, migrants: Size)
 
 expect exchange_within_memory(1, :ring, 1) == island_count
 expect exchange_within_memory(1, :all_to_all, 1) == island_count
+
+type Few = Int where 1 <= it <= 3
+type Percent = Int where 0 <= it <= 100
+
+fn some_routes(share: Percent, seed: Int) -> List<Route> {
+  var rng = random.new(seed), routes = List<Route>()
+  for from in 0..island_count {
+    for to in 0..island_count {
+      if rng.below(100) < share { routes.push((from, to)) }
+    }
+  }
+
+  routes
+}
+
+test "memory follows the population, however many routes and migrants there are" (
+  size: Few,
+  migrants: Size,
+  share: Percent,
+  seed: Int,
+) {
+  pattern: Pattern = each(:ring, :random, :all_to_all, :routes(some_routes(share, seed)))
+  expect exchange_within_memory(size, pattern, migrants) == island_count * size
+}
