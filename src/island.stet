@@ -68,6 +68,9 @@ pub fn Population.admit(
   newcomers.append(replace(edit @members, []))
   rank(edit newcomers, is_better)
   newcomers.truncate(@size)
+
+  // Otherwise every island would keep room for a migrant from every other.
+  newcomers.shrink_to_fit()
   @members = newcomers
 }
 

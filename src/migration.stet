@@ -34,26 +34,40 @@ pub fn unknown_island(pattern: Pattern, island_count: Size) -> Size? {
   routes.map(((from, to)) => max(from, to)).first_where(island => island >= island_count)
 }
 
-fn routes_of(pattern: Pattern, island_count: Size, edit rng: Rng) -> List<Route> {
-  claim every route in result { allows(pattern, island_count, route.0, route.1) }
+// Who sends to whom in one migration. `listed` has each island's senders, and `complete` has the
+// number of islands, since a list of all their pairs could be far larger than the population.
+type Network = listed(List<List<Size>>) | complete(Size)
 
-  var routes = List<Route>()
-  if island_count < 2 { return routes }
+fn network_of(pattern: Pattern, island_count: Size, edit rng: Rng) -> Network {
+  require unknown_island(pattern, island_count) is none
 
-  match pattern {
-    :ring => for from in 0..island_count { routes.push((from, (from + 1) % island_count)) }
-    :all_to_all => for from in 0..island_count {
-      for to in 0..island_count {
-        if to != from { routes.push((from, to)) }
-      }
+  claim match result {
+    :complete(count) => count == island_count and pattern is :all_to_all
+    :listed(senders) => senders.size == island_count and every to, own in senders {
+      every from in own { allows(pattern, island_count, from, to) }
     }
-    :random => for from in 0..island_count {
-      routes.push((from, (from + rng.between(1, island_count - 1)) % island_count))
-    }
-    :routes(listed) => routes.extend(listed)
   }
 
-  routes
+  var senders = List.filled_by(island_count, _ => List<Size>())
+  if island_count < 2 { return :listed(senders) }
+
+  match pattern {
+    :ring => for from in 0..island_count { senders[(from + 1) % island_count].push(from) }
+    :all_to_all => return :complete(island_count)
+    :random => for from in 0..island_count {
+      senders[(from + rng.between(1, island_count - 1)) % island_count].push(from)
+    }
+    :routes(routes) => for (from, to) in routes { senders[to].push(from) }
+  }
+
+  :listed(senders)
+}
+
+fn Network.senders_to(self, to: Size) -> List<Size> {
+  match self {
+    :listed(senders) => senders[to]
+    :complete(count) => List.filled_by(count, from => Size(from)).filter(from => from != to)
+  }
 }
 
 pub fn migrate<C: Owned + Copy, S: Owned + Copy + Equal>(
@@ -84,35 +98,38 @@ pub fn migrate<C: Owned + Copy, S: Owned + Copy + Equal>(
   }
 
   // All of the migrants leave before any arrive, so none travels two routes at once.
-  arrivals = gather_migrants(migration, populations, edit rng)
-  for at, newcomers in take arrivals { populations[at].admit(newcomers, is_better) }
+  leavers = populations.map(population => copy population.members.first_items(migration.migrants))
+  network = network_of(migration.pattern, populations.size, edit rng)
+
+  // They're copied for one island at a time, since there may be far more routes than islands.
+  for to, edit population in populations {
+    population.admit(arrivals(population.members, network.senders_to(to), leavers), is_better)
+  }
 }
 
-// Returns the migrants that are bound for each island.
-fn gather_migrants<C: Owned + Copy, S: Owned + Copy + Equal>(
-  migration: Migration,
-  populations: [Population<C, S>],
-  edit rng: Rng,
-) -> List<List<Scored<C, S>>> {
-  require unknown_island(migration.pattern, populations.size) is none
+// Returns copies of those who leave the `senders`, for an island that has these `members`.
+fn arrivals<C: Owned + Copy, S: Owned + Copy + Equal>(
+  members: [Scored<C, S>],
+  senders: [Size],
+  leavers: [List<Scored<C, S>>],
+) -> List<Scored<C, S>> {
+  require senders.all(from => from < leavers.size)
 
-  claim result.size == populations.size and are_sent(migration, populations, result)
+  claim every migrant in result {
+    any from in senders { is_among(migrant, leavers[from]) }
+  }
 
-  var arrivals = List.filled_by(populations.size, _ => List<Scored<C, S>>())
-  var present =
-    populations.map(population => Set<Id>.of(population.members.map(member => member.id)))
-  for (from, to) in routes_of(migration.pattern, populations.size, edit rng) {
-    invariant arrivals.size == populations.size and are_sent(migration, populations, arrivals)
-
-    for migrant in populations[from].members.first_items(migration.migrants) {
+  var newcomers = List<Scored<C, S>>(), present = Set<Id>.of(members.map(member => member.id))
+  for from in senders {
+    for migrant in leavers[from] {
       // Otherwise a long-lived member would fill an island with copies of itself.
-      if present[to].has(migrant.id) { continue }
-      present[to].add(migrant.id)
-      arrivals[to].push(migrant)
+      if present.has(migrant.id) { continue }
+      present.add(migrant.id)
+      newcomers.push(migrant)
     }
   }
 
-  arrivals
+  newcomers
 }
 
 pub spec fn stays_within(pattern: Pattern, island_count: Size) -> Bool {
@@ -146,15 +163,5 @@ pub spec fn is_sent<C: Owned, S: Owned + Equal>(
     allows(migration.pattern, populations.size, from, to) and any rank, member in sender.members {
       rank < migration.migrants and identical(member, migrant)
     }
-  }
-}
-
-spec fn are_sent<C: Owned, S: Owned + Equal>(
-  migration: Migration,
-  populations: [Population<C, S>],
-  arrivals: [List<Scored<C, S>>],
-) -> Bool {
-  every to, migrants in arrivals {
-    every migrant in migrants { is_sent(migration, populations, to, migrant) }
   }
 }

@@ -46,7 +46,13 @@ test "a lone island has nowhere to send migrants" {
 
 test "random routes reach every other island" {
   var rng = random.new(1), seen = Set<Route>()
-  for _ in 0..50 { seen.extend(routes_of(:random, 3, edit rng)) }
+  for _ in 0..50 {
+    network = network_of(:random, 3, edit rng)
+    for to in 0..3 {
+      for from in network.senders_to(to) { seen.add((from, to)) }
+    }
+  }
+
   expect seen.keys().sorted() == [(0, 1), (0, 2), (1, 0), (1, 2), (2, 0), (2, 1)]
 }
 
