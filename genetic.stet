@@ -92,6 +92,11 @@ pub fn Optimiser.new(
   take constraints: List<Constraint<C>> = [],
   take migration: Migration = Migration {},
 ) -> Optimiser<C, S> fails SetupError {
+  claim succeeds
+    == (not islands.is_empty()
+      and islands.all(settings => not settings.starters.is_empty())
+      and migrations.stays_within((old migration).pattern, islands.size))
+
   claim if succeeds { identical(result.is_better, old is_better) }
   claim if succeeds {
     identical(result.constraints, old constraints) and result.obeys_constraints()
@@ -210,6 +215,9 @@ pub fn Optimiser.score_pending<C: Owned + Copy, S: Owned + Copy + Equal, E>(
   edit self,
   evaluate: fn(C) -> S? fails E,
 ) fails E | Refusal {
+  claim if succeeds { @waiting() == 0 }
+  claim @keeps_scores_of(old self)
+
   for entry in @pending() {
     if evaluate(entry.candidate) is some(score) {
       @score(entry.id, score)
@@ -235,6 +243,8 @@ pub fn Optimiser.best(self) -> Scored<C, S>? {
 // Returns an island's members, best first. They only change when a generation ends.
 pub fn Optimiser.members(self, island: Size) -> [Scored<C, S>] {
   require island < @island_count()
+
+  claim identical(result, @populations[island].members[..])
 
   @populations[island].members
 }
@@ -315,11 +325,14 @@ spec fn Optimiser.invents_nothing_since(self, before: Optimiser<C, S>) -> Bool {
   every scored: Scored<C, S> { not @remembers(scored) or before.remembers(scored) }
 }
 
-// Whether `id` is no longer pending, and every other candidate that was pending `before` still is.
+// Whether `id` is no longer pending, and every other candidate that was pending `before` still is,
+// unchanged.
 spec fn Optimiser.is_answered_since(self, before: Optimiser<C, S>, id: Id) -> Bool {
-  @generation == before.generation and every other: Id {
-    @is_pending(other) == (other != id and before.is_pending(other))
-  }
+  @generation == before.generation
+    and (every other: Id {
+      @is_pending(other) == (other != id and before.is_pending(other))
+    })
+    and every entry: Entry<C> { not @hands_out(entry) or before.hands_out(entry) }
 }
 
 pub spec fn Optimiser.prefers(self, a: S, b: S) -> Bool { @is_better(a, b) }

@@ -35,12 +35,15 @@ pub fn order_is_ignored(start: Optimiser<Text, Int>, a: Answer, b: Answer) -> Pr
 
 pub type Step = answer(Answer) | advance
 
+// `score_pending` scores each candidate by the table, and marks failed those that it lacks.
+pub type Call = step(Step) | score_pending(Map<Text, Int>)
+
 // Once a candidate is scored, there's a best that's at least as good, whatever happens next.
 pub fn best_is_never_lost(
   edit optimiser: Optimiser<Text, Int>,
   at: Size,
   score: Int,
-  steps: [Step],
+  calls: [Call],
 ) {
   proved require optimiser.has_transitive_order() and at < optimiser.waiting()
 
@@ -58,12 +61,15 @@ pub fn best_is_never_lost(
   Entry { id, island, candidate, violation } = entries[at]
   optimiser.score(id, score)
   spec scored = Scored { id, island, candidate, violation, score }
-  for step in steps {
+  for call in calls {
     invariant optimiser.has_counted(scored) and optimiser.has_transitive_order()
 
-    match step {
-      :answer(answer) => _ = give(edit optimiser, answer)
-      :advance => optimiser.advance() catch _ { continue }
+    match call {
+      :step(:answer(answer)) => _ = give(edit optimiser, answer)
+      :step(:advance) => optimiser.advance() catch _ { continue }
+      :score_pending(scores) => optimiser.score_pending(text => scores.get(text)) catch _ {
+        continue
+      }
     }
   }
 }
