@@ -2,6 +2,7 @@
 
 import ./genetic { Constraint, Entry, Id, Operator, Optimiser, Rng, Scored, Selection }
 import ./src/choices
+import ./src/constraint { enforce, is_met }
 import ./src/selection
 
 // A score, or none for a failure.
@@ -109,6 +110,18 @@ pub fn nothing_is_made_up(
   }
 
   (optimiser, log)
+}
+
+// `is_feasible` is true of a candidate exactly when it meets every measure, with no tolerance.
+pub fn feasible_means_every_measure_is_met(
+  constraints: [Constraint<Text>],
+  take candidate: Text,
+  edit rng: Rng,
+) -> Scored<Text, Int> {
+  claim result.is_feasible() == every rule in constraints { is_met(rule, result.candidate) }
+
+  violation = enforce(constraints, edit candidate, edit rng)
+  Scored { id: 0, island: 0, candidate, violation, score: 0 }
 }
 
 // Once a generation has been answered, it can always move on.

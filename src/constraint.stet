@@ -54,7 +54,7 @@ fn total_violation<C: Owned>(constraints: [Constraint<C>], candidate: C) -> Viol
   total
 }
 
-spec fn is_met<C: Owned>(constraint: Constraint<C>, candidate: C) -> Bool {
+pub spec fn is_met<C: Owned>(constraint: Constraint<C>, candidate: C) -> Bool {
   match constraint {
     :repair(_) => true
     :measure(measure) => measure(candidate) <= 0.0

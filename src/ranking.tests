@@ -4,6 +4,9 @@ fn scored(violation: Violation, score: Int) -> Scored<Text, Int> {
 
 fn is_lower(a: Int, b: Int) -> Bool { a < b }
 
+expect scored(0.0, 1).is_feasible()
+expect not scored(F64.from_bits(1), 1).is_feasible()
+
 test "between feasible candidates, the better score wins" {
   expect outranks(scored(0.0, 1), scored(0.0, 2), is_lower)
   expect not outranks(scored(0.0, 2), scored(0.0, 1), is_lower)
