@@ -276,6 +276,15 @@ pub fn Optimiser.advance(edit self) fails Waiting uses nothing {
     }
   }
 
+  // When they do move, they take one of this run's routes, and only one.
+  claim if succeeds {
+    every at in 0..@island_count() {
+      every member in @members(at) { (old self).can_reach(at, member) }
+    }
+  }
+
+  claim before migrations.migrate(settings, _, _, _) { identical(settings, old @migration) }
+
   // Whether or not they move, an island's best is as good as it was, and as each of its children.
   claim if succeeds and @has_consistent_order() {
     every at in 0..@island_count() { @is_island_as_good_as(old self, at) }
@@ -355,6 +364,14 @@ pub spec fn Optimiser.has_counted(self, scored: Scored<C, S>) -> Bool {
 spec fn Optimiser.has_on_island(self, at: Int, scored: Scored<C, S>) -> Bool {
   ranking.is_among(scored, @populations[at].members)
     or (scored.island == at and @batch.has_scored(scored))
+}
+
+// Whether this is on the island `to`, or on one that the pattern lets send to it.
+spec fn Optimiser.can_reach(self, to: Int, scored: Scored<C, S>) -> Bool {
+  @has_on_island(to, scored) or any from in 0..@island_count() {
+    migrations.allows(@migration.pattern, @island_count(), from, to)
+      and @has_on_island(from, scored)
+  }
 }
 
 spec fn Optimiser.is_island_as_good_as(self, before: Optimiser<C, S>, at: Int) -> Bool {

@@ -80,6 +80,9 @@ pub fn best_is_never_lost(
 pub fn nothing_is_made_up(
   islands: [genetic.Island<Text>],
   wins: Set<(u8, u8)>,
+  seed: i128,
+  take constraints: List<Constraint<Text>>,
+  take migration: genetic.Migration,
   steps: [Step],
 ) -> (Optimiser<Text, Int>, List<Scored<Text, Int>>) {
   claim if succeeds and result.0.best() is some(best) { result.1.has(best) }
@@ -89,7 +92,8 @@ pub fn nothing_is_made_up(
     }
   }
 
-  var optimiser = with_any_order(islands, wins), log = List<Scored<Text, Int>>()
+  var optimiser = with_any_order(islands, wins, seed, constraints, migration)
+  var log = List<Scored<Text, Int>>()
   for step in steps {
     invariant every scored: Scored<Text, Int> {
       if optimiser.remembers(scored) { log.has(scored) }
@@ -169,8 +173,11 @@ fn is_listed(a: Int, b: Int, wins: Set<(u8, u8)>) -> Bool { wins.has((u8.wrap(a)
 pub fn with_any_order(
   islands: [genetic.Island<Text>],
   wins: Set<(u8, u8)>,
+  seed: i128,
+  take constraints: List<Constraint<Text>>,
+  take migration: genetic.Migration,
 ) -> Optimiser<Text, Int> {
-  Optimiser<Text, Int>.new(islands, is_listed(_, _, wins), 1)
+  Optimiser<Text, Int>.new(islands, is_listed(_, _, wins), seed, constraints, migration)
 }
 
 // A NaN would tie with every number, so this holds only because such a score is refused.

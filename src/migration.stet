@@ -144,7 +144,7 @@ pub spec fn have_rankable_members<C: Owned, S: Owned + Equal>(
 }
 
 // Whether the pattern ever sends migrants this way.
-spec fn allows(pattern: Pattern, island_count: Size, from: Int, to: Int) -> Bool {
+pub spec fn allows(pattern: Pattern, island_count: Size, from: Int, to: Int) -> Bool {
   match pattern {
     :ring => from < island_count and to == if from == island_count - 1 { 0 } else { from + 1 }
     :all_to_all | :random => from < island_count and to < island_count and from != to
