@@ -67,9 +67,9 @@ Score a *beats* score b if `is_better(a, b)` is true and `is_better(b, a)` is fa
 1. **Wins carry over.** If a beats b and b beats c, then a beats c.
 2. **Ties carry over.** If a ties with b and b ties with c, then a ties with c.
 
-`lower_is_better` and `higher_is_better` meet both, for numbers and tuples of them. So does any comparison that works out such a key from each score, and compares the keys.
+`lower_is_better` and `higher_is_better` meet both, for numbers and tuples of them. So does a comparison that works out such a key from each score and compares the keys, as long as no key is NaN. A NaN key, such as a lift of 0 over a drag of 0, ties with everything, so if its candidate is the first to lead, it stays `best()` for good. Work the key out as you score and put it in the score, where a NaN is refused.
 
-Pareto dominance only meets the first, and so does "better by more than 0.1". Under dominance, (9, 0) ties with (5, 5) and with (1, 1), which don't tie with each other. With such a comparison, no candidate that you scored ranks above `best()`, but an island may put its members in the wrong order and drop its best. Compare tuples or a weighted sum instead, or round each score before you compare.
+Pareto dominance only meets the first, and so does "better by more than 0.1". Under dominance, (9, 0) ties with (5, 5) and with (1, 1), which don't tie with each other. With such a comparison, no candidate that you scored ranks above `best()`, but an island may put its members in the wrong order and drop its best. Score by a tuple or a weighted sum instead, or round each score before you compare.
 
 The package doesn't check your comparison.
 
