@@ -51,9 +51,9 @@ fn main() {
 | `Optimiser.new(islands, is_better, seed, constraints, migration)` | Makes generation 0 from the starters. The last two arguments are optional. |
 | `pending()`, `waiting()` | The candidates that still need an answer, and how many there are. Each has an `id`, an `island`, the `candidate` and its `violation`. |
 | `score(id, score)`, `mark_failed(id)` | Answers for one candidate. It fails with `:unknown`, `:repeated` or `:not_a_number`, and then changes nothing. |
-| `score_pending(evaluate)` | Answers for all of them with one function, which returns none for a failure. |
+| `score_pending(evaluate)` | Answers for all of them with one function, which returns none for a failure. It stops at a NaN, with `:not_a_number`, and the rest stay pending. |
 | `advance()` | Breeds the next generation, or fails with `Waiting` if any candidate is pending. |
-| `best()` | The best so far, including the current batch, all of which it reads. It's none until something is scored. |
+| `best()` | The best so far, or none until something is scored. It reads all of the current batch, so don't call it after each score of a large one. |
 | `generation`, `island_count()`, `members(island)` | Where the run has got to. An island's members come best first. |
 
 A score can be of any type that has `==`. The smaller violation ranks higher, so feasible candidates come first, and scores decide between equal violations.
@@ -88,7 +88,7 @@ An **`Island`** has `starters` and an `operator`. You can also set its `selectio
 
 Every candidate, starters included, goes through the repairs in order, and is then measured. Its violation is the sum of the positive measures.
 
-Every `interval` generations (10), copies of each island's best `migrants` (1) follow the `pattern` (a ring). They keep their scores, and replace members as children do.
+Every `interval` generations (10), copies of each island's best `migrants` (1) follow the `pattern` (a ring). They keep their scores, and replace members as children do. Each is copied once for each route, so the time that `:all_to_all` takes grows with the square of the number of islands.
 
 There are stock operators in two more modules:
 - `local/genetic/lists`, for any list: `one_point`, `two_point`, `uniform`, `order_crossover`, `swap_two`, `reverse_run` and `mutate_genes`.
@@ -100,11 +100,12 @@ The optimiser's own work is about 60 ms for a generation of 100,000 candidates o
 
 With any comparison:
 
-- A score is accepted exactly when its candidate is pending and it holds no NaN, and a failure exactly when its candidate is pending. That candidate then stops being pending, and no other does. A refusal changes nothing.
+- `new` succeeds exactly when there's an island, each has a starter, and every route joins islands that exist.
+- A score is accepted exactly when its candidate is pending and it holds no NaN, and a failure exactly when its candidate is pending. That candidate then stops being pending, and the others stay as they were. A refusal changes nothing. If `score_pending` succeeds, nothing is left pending.
 - Answers for two candidates leave exactly the same state in either order. The package can't reach a clock or any other outside source, so that state decides the next generation.
 - `advance` fails exactly when a candidate is pending, and then changes nothing. Otherwise the new batch has as many candidates from each island as its `children` says, so it's never empty, and its ids are past the end of the last one's.
 - Once a generation is answered, `advance` comes to an end without a panic of its own, apart from the four that are listed below.
-- Each candidate that `pending()` hands out is what your repairs, run in order, made of some candidate. Its violation was worked out on what they left, and is 0 exactly when that meets every measure.
+- Each candidate that `pending()` hands out is what your repairs, run in order, made of some candidate. Its violation was worked out on what they left, and is 0 exactly when that meets every measure. So `is_feasible()` allows no tolerance.
 - `best()` and each island's members are candidates that `pending()` handed out, each with its own violation and the score that was accepted for it. Ending a generation doesn't change `best()`.
 - When two candidates are compared, a feasible one outranks an infeasible one, whatever their scores.
 - When no migration is due, or `migrants` is 0, an island's members are its earlier members or its own children. A migration only adds some of the first `migrants` members of an island that the pattern lets send to it.
@@ -128,7 +129,8 @@ If ties carry over too, which is proved of the two stock comparisons on Int and 
 - Who survives on an island besides its best, that migrants do move when they're due, and which routes `:random` draws. Generated runs compare these with a plain model, under generated consistent orders.
 - That an island breeds from its own members, by its own selection and operator, with random numbers of its own.
 - That the first batch is the starters, that `pending()` is in order of ids, and that a violation above 0 is the sum of the measures.
-- Who wins a tie, the defaults, the odds of selections and operators, the stock operators, and what `score_pending` answers.
+- Who wins a tie, the defaults, the odds of selections and operators, the stock operators, what `score_pending` answers, and which reason a refusal gives.
+- That a run's memory stays in proportion to its population, whatever the routes.
 - The exact candidates that a seed gives, for each migration pattern and stock operator.
 
 Generated runs also compare shuffled and repeated scores with orderly ones, and `best()` with a log of every score.
