@@ -130,7 +130,7 @@ If ties carry over too, which is proved of the two stock comparisons on Int and 
 - That an island breeds from its own members, by its own selection and operator, with random numbers of its own.
 - That the first batch is the starters, that `pending()` is in order of ids, and that a violation above 0 is the sum of the measures.
 - Who wins a tie, the defaults, the odds of selections and operators, the stock operators, what `score_pending` answers, and which reason a refusal gives.
-- That a run's memory stays in proportion to its population, whatever the routes.
+- That a migration's memory stays in proportion to the population, whatever the routes.
 - The exact candidates that a seed gives, for each migration pattern and stock operator.
 
 Generated runs also compare shuffled and repeated scores with orderly ones, and `best()` with a log of every score.
