@@ -1,24 +1,30 @@
 # Notes
 
 ## Open questions
-- SPEC.md doesn't say what a score comparison has to meet. Here both wins and ties have to carry over, as README.md explains, which rules out Pareto dominance. Under dominance rule 3 still holds, but an island may drop its best, against rule 7, and nothing reports that. Supporting it would take another way of ranking an island, such as by fronts. Is that wanted?
-- SPEC.md doesn't say whether a candidate of another run is unknown. Here ids are plain numbers, so a late score from another optimiser is accepted if its id is pending in this one. Ids could carry a name for the run, which callers would have to send to their workers and keep in their logs.
-- SPEC.md doesn't say how quick `best()` has to be. It reads the whole batch, so asking after each of 100,000 scores takes about 30 s in all. A running best would be instant, but under a comparison such as dominance it would depend on the order of the scores.
-- SPEC.md doesn't say who makes room for migrants. Here it's the worst members, even one that's being sent again. So an island of 1, 2 and 5, where lower is better, that's sent 5 and 6 is left with 1, 2 and 6. Sparing the 5 would change the runs that seeds give.
-- SPEC.md doesn't say how two infeasible candidates rank. Here the smaller total violation wins, and the score only breaks a tie.
-- SPEC.md doesn't say what a score that holds a NaN means. It can't be ranked, so it's refused, and the candidate waits for another score or to be marked failed. That holds even for a NaN in a field that the comparison ignores. A NaN that the comparison works out for itself isn't noticed.
+None.
 
 ## Rules that must always hold
-These hold for every comparison that README.md allows.
+These hold for any objectives, and for every comparison that README.md allows.
 1. With the same seed, functions and scores, I get the same generations, in whatever order my scores arrive.
 2. A generation never moves on until I've scored each of its candidates or marked it failed, and it always can once I have.
 3. The best candidate that I've scored is never lost, not even in the middle of a generation.
 4. A candidate that breaks a constraint never ranks above one that doesn't, however good its score.
 5. A repeated score, or one for an unknown candidate, is refused and changes nothing.
 6. Every candidate that I'm handed has been through my repairs, and its violation is that of the repaired candidate.
-7. Islands only mix by migration, and migration never leaves an island with a worse best.
+7. Islands only mix by migration, and migration never leaves an island with a worse best. With objectives, an island's best is its first member, judged in the front's order.
+8. No trade-off is lost: every candidate that I've scored is on the front, or is dominated or equalled by one that is. Nothing on the front is dominated.
+9. No member of an island ranks above one that dominates it.
+10. The memory that's kept doesn't grow with the dominated candidates of past generations. The front itself has no limit.
 
 ## Other rules that a user would notice
+- A comparison has to be a consistent order, as README.md explains. Dominance isn't one, so it takes objectives.
+- Ids are plain numbers, so a late score from another optimiser is accepted if its id is pending in this one.
+- `best()` and `front()` may read the whole batch on every call.
+- The worst members make room for migrants, even one that's being sent again. So an island of 1, 2 and 5, where lower is better, that's sent 5 and 6 is left with 1, 2 and 6.
+- Between infeasible candidates the smaller total violation wins, and the score only breaks a tie.
+- Any NaN in a score is refused, even in a field that the comparison or the objectives ignore. So is a score of which an objective makes a NaN, with the same message. The candidate then waits for another score or to be marked failed. A NaN that a comparison works out for itself isn't noticed.
+- With objectives, an island ranks in layers, and its elites default to its size. An empty list of objectives is refused.
+- With two or three objectives, an island of 1,000 and a front of 20,000, a generation's own work takes well under a second.
 - If several candidates tie for the best, `best()` is the one with the lowest id. On an island, a newcomer wins a tie, so that a population can cross a plateau.
 - A candidate that's marked failed has been answered, so a later score for it is refused as repeated.
 - Failed candidates don't breed, unless their island has no scored member at all. It then breeds from its last batch, with every candidate equally likely.
