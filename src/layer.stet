@@ -1,6 +1,7 @@
-// Finds the points that no other dominates.
+// Sorts points into layers: those that none dominates, those that only they dominate, and so on.
 
 import ./point { Point, dominates, sort_points }
+import ./spread { spread_out }
 import ./staircase { Staircase, Step }
 
 // Points of which none dominates another, so they all have the same violation. They're added in the
@@ -37,4 +38,25 @@ pub fn front_of(take points: List<Point>) -> List<Point> {
   }
 
   front.points
+}
+
+// Returns the points in an island's order. Of equal points, the one that was listed first leads.
+pub fn in_layers(take points: List<Point>) -> List<Point> {
+  sort_points(edit points)
+  var ranked = List<Point>()
+  for layer in layers_of(points) { ranked.append(spread_out(layer.points)) }
+  ranked
+}
+
+// The points have to be in the front's order.
+fn layers_of(take points: List<Point>) -> List<Layer> {
+  var layers = List<Layer>()
+  for point in take points {
+    // If a layer dominates a point, so do all of the layers before it.
+    depth = layers.partition_point(layer => layer.dominates(point))
+    if depth == layers.size { layers.push(Layer {}) }
+    layers[depth].add(point)
+  }
+
+  layers
 }

@@ -51,3 +51,18 @@ test "the front is what's left when every pair is compared" (rows: List<Row>, wi
   expected.dedup_by(point => point.costs)
   expect front_of(points) == expected
 }
+
+test "the layers are what's found by taking away one front after another" (
+  rows: List<Row>,
+  width: Width,
+) {
+  points = points_from(rows, width)
+  var left = copy points, expected = List<Point>()
+  while not left.is_empty() {
+    layer = undominated(left)
+    expected.append(spread_out(layer))
+    left.retain(point => not layer.has(point))
+  }
+
+  expect in_layers(points) == expected
+}
