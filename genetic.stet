@@ -6,6 +6,7 @@ import random
 import ./src/batch { Batch }
 import ./src/choices
 import ./src/constraint
+import ./src/goal { Goal }
 import ./src/turnover { admit_children, breed_batch }
 import ./src/island { Population }
 import ./src/migration as migrations
@@ -57,7 +58,7 @@ Waiting is Shown {
 
 // Evolves candidates of type C, which the caller gives scores of type S.
 pub type Optimiser<C: Owned + Copy, S: Owned + Copy + Equal> {
-  is_better: fn(S, S) -> Bool,
+  goal: Goal<S>,
   constraints: List<Constraint<C>>,
   populations: List<Population<C, S>>,
   migration: Migration,
@@ -97,7 +98,7 @@ pub fn Optimiser.new(
       and islands.all(settings => not settings.starters.is_empty())
       and migrations.stays_within((old migration).pattern, islands.size))
 
-  claim if succeeds { identical(result.is_better, old is_better) }
+  claim if succeeds { identical(result.goal, Goal<S>.comparison(old is_better)) }
   claim if succeeds {
     identical(result.constraints, old constraints) and result.obeys_constraints()
   }
@@ -133,7 +134,7 @@ pub fn Optimiser.new(
   }
 
   Optimiser {
-    is_better,
+    goal: :comparison(is_better),
     constraints,
     populations,
     migration,
@@ -233,11 +234,11 @@ pub fn Optimiser.best(self) -> Scored<C, S>? {
   claim if result is some(best) { @remembers(best) }
   claim if @has_transitive_order() {
     every rival: Scored<C, S> {
-      if @has_counted(rival) { ranking.is_as_good(result, rival, @is_better) }
+      if @has_counted(rival) { ranking.is_as_good(result, rival, @goal) }
     }
   }
 
-  @batch.best(@earlier_best, @is_better)
+  @batch.best(@earlier_best, @goal)
 }
 
 // Returns an island's members, best first. They only change when a generation ends.
@@ -305,9 +306,9 @@ pub fn Optimiser.advance(edit self) fails Waiting uses nothing {
   ended = replace(edit @batch, Batch<C, S>.new(first_id))
   var results = ended.into_results(@populations.size)
 
-  admit_children(edit @populations, edit results, @is_better)
+  admit_children(edit @populations, edit results, @goal)
   if @generation % @migration.interval == 0 {
-    migrations.migrate(@migration, edit @populations, @is_better, edit @migration_rng)
+    migrations.migrate(@migration, edit @populations, @goal, edit @migration_rng)
   }
 
   @batch = breed_batch(first_id, edit @populations, results, @constraints)
@@ -344,20 +345,20 @@ spec fn Optimiser.is_answered_since(self, before: Optimiser<C, S>, id: Id) -> Bo
     and every entry: Entry<C> { not @hands_out(entry) or before.hands_out(entry) }
 }
 
-pub spec fn Optimiser.prefers(self, a: S, b: S) -> Bool { @is_better(a, b) }
+pub spec fn Optimiser.prefers(self, a: S, b: S) -> Bool { @goal.prefers(a, b) }
 
 // What `new` asks of a comparison.
-pub spec fn Optimiser.has_consistent_order(self) -> Bool { ranking.is_consistent(@is_better) }
+pub spec fn Optimiser.has_consistent_order(self) -> Bool { ranking.is_consistent(@goal) }
 
 // Whether wins carry over, as they do under dominance. That's enough for `best`, but not for an
 // island.
-pub spec fn Optimiser.has_transitive_order(self) -> Bool { ranking.is_transitive(@is_better) }
+pub spec fn Optimiser.has_transitive_order(self) -> Bool { ranking.is_transitive(@goal) }
 
 // Whether `best` takes account of this candidate, because it's either in the current batch or no
 // better than the best of the earlier ones.
 pub spec fn Optimiser.has_counted(self, scored: Scored<C, S>) -> Bool {
   ranking.is_rankable(scored.score)
-    and (@batch.has_scored(scored) or ranking.is_as_good(@earlier_best, scored, @is_better))
+    and (@batch.has_scored(scored) or ranking.is_as_good(@earlier_best, scored, @goal))
 }
 
 // Whether this is a member of the island, or was born there and has been scored in this generation.
@@ -376,11 +377,11 @@ spec fn Optimiser.can_reach(self, to: Int, scored: Scored<C, S>) -> Bool {
 
 spec fn Optimiser.is_island_as_good_as(self, before: Optimiser<C, S>, at: Int) -> Bool {
   population = @populations[at]
-  ranking.is_best_first(population.members, @is_better)
-    and population.is_led_as_well_as(before.populations[at], @is_better)
+  ranking.is_best_first(population.members, @goal)
+    and population.is_led_as_well_as(before.populations[at], @goal)
     and every slot in before.batch.slots {
       if slot is :scored(child) and child.island == at {
-        ranking.is_as_good(population.members.first(), child, @is_better)
+        ranking.is_as_good(population.members.first(), child, @goal)
       }
     }
 }
@@ -392,7 +393,7 @@ spec fn Optimiser.keeps_scores_of(self, before: Optimiser<C, S>) -> Bool {
 }
 
 spec fn Optimiser.forgets_nothing_since(self, before: Optimiser<C, S>) -> Bool {
-  identical(@is_better, before.is_better) and every scored: Scored<C, S> {
+  identical(@goal, before.goal) and every scored: Scored<C, S> {
     not (before.has_transitive_order() and before.has_counted(scored)) or @has_counted(scored)
   }
 }

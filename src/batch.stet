@@ -5,6 +5,7 @@
 
 import random { Rng }
 import ./constraint { Constraint, enforce, is_enforced }
+import ./goal { Goal }
 import ./ranking {
   Id, Scored, Violation, is_among, is_as_good, is_rankable, is_transitive, outranks,
 }
@@ -122,18 +123,16 @@ fn Batch.waiting_entry(self, id: Id) -> read Entry<C> fails Refusal {
 pub fn Batch.best<C: Owned + Copy, S: Owned + Copy + Equal>(
   self,
   earlier: Scored<C, S>?,
-  is_better: fn(S, S) -> Bool,
+  goal: Goal<S>,
 ) -> Scored<C, S>? {
   claim if @is_untouched() { identical(result, earlier) }
   claim identical(result, earlier) or (result is some(found) and @has_scored(found))
-  spec is_orderly = is_transitive(is_better)
-    and if earlier is some(scored) { is_rankable(scored.score) }
+  spec is_orderly = is_transitive(goal) and if earlier is some(scored) { is_rankable(scored.score) }
 
   claim if is_orderly {
     every rival: Scored<C, S> {
-      if is_rankable(rival.score)
-          and (is_as_good(earlier, rival, is_better) or @has_scored(rival)) {
-        is_as_good(result, rival, is_better)
+      if is_rankable(rival.score) and (is_as_good(earlier, rival, goal) or @has_scored(rival)) {
+        is_as_good(result, rival, goal)
       }
     }
   }
@@ -143,14 +142,14 @@ pub fn Batch.best<C: Owned + Copy, S: Owned + Copy + Equal>(
     invariant if is_orderly {
       every rival: Scored<C, S> {
         if is_rankable(rival.score)
-            and (is_as_good(earlier, rival, is_better) or holds(@slots[..at], rival)) {
-          is_as_good(best, rival, is_better)
+            and (is_as_good(earlier, rival, goal) or holds(@slots[..at], rival)) {
+          is_as_good(best, rival, goal)
         }
       }
     }
 
     :scored(scored) = slot else continue
-    if best is some(leader) and not outranks(scored, leader, is_better) { continue }
+    if best is some(leader) and not outranks(scored, leader, goal) { continue }
     best = scored
   }
 

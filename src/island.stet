@@ -1,6 +1,7 @@
 // One island's settings, and the population that lives on it.
 
 import random { Rng }
+import ./goal { Goal }
 import ./operator { Operator, breed }
 import ./ranking { Scored, are_rankable, is_among, is_as_good, is_best_first, is_consistent, rank }
 import ./selection { Count, Selection }
@@ -54,19 +55,15 @@ pub fn Population.new<C: Owned + Copy, S: Owned + Equal>(
 
 // Makes room for newcomers by dropping the worst members, but not the elites. If there are then
 // still too many, the best stay.
-pub fn Population.admit(
-  edit self,
-  take newcomers: List<Scored<C, S>>,
-  is_better: fn(S, S) -> Bool,
-) {
+pub fn Population.admit(edit self, take newcomers: List<Scored<C, S>>, goal: Goal<S>) {
   claim @members.size == min(@size, old @members.size + (old newcomers).size)
-  claim @has_admitted(old self, old newcomers, is_better)
+  claim @has_admitted(old self, old newcomers, goal)
 
   @members.truncate(max(@elites, @size - newcomers.size))
 
   // Newcomers go first so that they win ties, which lets a population drift across a plateau.
   newcomers.append(replace(edit @members, []))
-  rank(edit newcomers, is_better)
+  rank(edit newcomers, goal)
   newcomers.truncate(@size)
 
   // Otherwise every island would keep room for a migrant from every other.
@@ -92,12 +89,8 @@ pub fn Population.breed<C: Owned + Copy, S: Owned + Equal>(edit self, failed: [C
 }
 
 // Whether the first member is as good as the first one was `before`, if there was one.
-pub spec fn Population.is_led_as_well_as(
-  self,
-  before: Population<C, S>,
-  is_better: fn(S, S) -> Bool,
-) -> Bool {
-  before.members.is_empty() or is_as_good(@members.first(), before.members[0], is_better)
+pub spec fn Population.is_led_as_well_as(self, before: Population<C, S>, goal: Goal<S>) -> Bool {
+  before.members.is_empty() or is_as_good(@members.first(), before.members[0], goal)
 }
 
 // Whether this is a fair outcome of offering `newcomers` to the island as it was `before`. Nobody
@@ -106,16 +99,16 @@ pub spec fn Population.has_admitted(
   self,
   before: Population<C, S>,
   newcomers: [Scored<C, S>],
-  is_better: fn(S, S) -> Bool,
+  goal: Goal<S>,
 ) -> Bool {
   @children == before.children
     and @members.is_empty() == (before.members.is_empty() and newcomers.is_empty())
     and (every member in @members {
       is_among(member, before.members) or is_among(member, newcomers)
     })
-    and if is_consistent(is_better) and are_rankable(before.members) and are_rankable(newcomers) {
-      is_best_first(@members, is_better)
-        and @is_led_as_well_as(before, is_better)
-        and every newcomer in newcomers { is_as_good(@members.first(), newcomer, is_better) }
+    and if is_consistent(goal) and are_rankable(before.members) and are_rankable(newcomers) {
+      is_best_first(@members, goal)
+        and @is_led_as_well_as(before, goal)
+        and every newcomer in newcomers { is_as_good(@members.first(), newcomer, goal) }
     }
 }

@@ -2,6 +2,8 @@ import random
 
 fn is_lower(a: Int, b: Int) -> Bool { a < b }
 
+const lowest = Goal<Int>.comparison(is_lower)
+
 // Each candidate is its own score, and children are plain copies.
 fn island_of(size: Count, elites: Count) -> Population<Int, Int> {
   island = Island<Int> { starters: [0], operator: :sequence([]), size, elites }
@@ -10,7 +12,7 @@ fn island_of(size: Count, elites: Count) -> Population<Int, Int> {
 
 fn admit_numbers(edit population: Population<Int, Int>, numbers: [Int]) {
   newcomers = numbers.map(n => Scored { id: n, island: 0, candidate: n, violation: 0.0, score: n })
-  population.admit(newcomers, is_lower)
+  population.admit(newcomers, lowest)
 }
 
 // Returns who's left on an island of four once the newcomers have met the members 10, 20, 30
@@ -35,7 +37,7 @@ test survivors {
 test "a newcomer wins a tie" {
   var population = island_of(1, 1)
   admit_numbers(edit population, [5])
-  population.admit([Scored { id: 9, island: 0, candidate: 9, violation: 0.0, score: 5 }], is_lower)
+  population.admit([Scored { id: 9, island: 0, candidate: 9, violation: 0.0, score: 5 }], lowest)
   expect population.members.map(member => member.id) == [9]
 }
 

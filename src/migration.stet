@@ -1,6 +1,7 @@
 // Sends copies of each island's best members to other islands.
 
 import random { Rng }
+import ./goal { Goal }
 import ./island { Population }
 import ./ranking { Id, Scored, are_rankable, is_among, is_best_first, is_consistent }
 import ./selection { Count }
@@ -73,7 +74,7 @@ fn Network.senders_to(self, to: Size) -> List<Size> {
 pub fn migrate<C: Owned + Copy, S: Owned + Copy + Equal>(
   migration: Migration,
   edit populations: [Population<C, S>],
-  is_better: fn(S, S) -> Bool,
+  goal: Goal<S>,
   edit rng: Rng,
 ) {
   require unknown_island(migration.pattern, populations.size) is none
@@ -90,10 +91,10 @@ pub fn migrate<C: Owned + Copy, S: Owned + Copy + Equal>(
       and (before.members.is_empty() or not populations[at].members.is_empty())
   }
 
-  claim if is_consistent(is_better) and have_rankable_members(old populations) {
+  claim if is_consistent(goal) and have_rankable_members(old populations) {
     every at, population in populations {
-      is_best_first(population.members, is_better)
-        and population.is_led_as_well_as((old populations)[at], is_better)
+      is_best_first(population.members, goal)
+        and population.is_led_as_well_as((old populations)[at], goal)
     }
   }
 
@@ -103,7 +104,7 @@ pub fn migrate<C: Owned + Copy, S: Owned + Copy + Equal>(
 
   // They're copied for one island at a time, since there may be far more routes than islands.
   for to, edit population in populations {
-    population.admit(arrivals(population.members, network.senders_to(to), leavers), is_better)
+    population.admit(arrivals(population.members, network.senders_to(to), leavers), goal)
   }
 }
 

@@ -3,18 +3,20 @@ import ./island { Island }
 
 fn is_lower(a: Int, b: Int) -> Bool { a < b }
 
+const lowest = Goal<Int>.comparison(is_lower)
+
 // An island of three, whose members are their own ids and scores.
 fn population_of(numbers: [Int]) -> Population<Int, Int> {
   island = Island<Int> { starters: [0], operator: :sequence([]), size: 3 }
   var population = Population<Int, Int>.new(island, random.new(1))
   members = numbers.map(n => Scored { id: n, island: 0, candidate: n, violation: 0.0, score: n })
-  population.admit(members, is_lower)
+  population.admit(members, lowest)
   population
 }
 
 fn migrated(islands: [List<Int>], take pattern: Pattern, migrants: Size) -> List<List<Int>> {
   var populations = islands.map(population_of), rng = random.new(1)
-  migrate(Migration { pattern, migrants }, edit populations, is_lower, edit rng)
+  migrate(Migration { pattern, migrants }, edit populations, lowest, edit rng)
   populations.map(population => population.members.map(member => member.id))
 }
 

@@ -1,5 +1,7 @@
 // Decides which of two scored candidates is the better one.
 
+import ./goal { Goal }
+
 // Ids count up from 0 in the order that candidates are handed out, and are never used twice.
 pub type Id = Int
 
@@ -19,51 +21,44 @@ pub data Scored<C: Owned, S: Owned> {
 pub fn Scored.is_feasible(self) -> Bool { @violation == 0.0 }
 
 // Whether `a` ranks above `b`. The smaller violation wins, and only then the better score.
-pub fn outranks<C: Owned, S: Owned>(
-  a: Scored<C, S>,
-  b: Scored<C, S>,
-  is_better: fn(S, S) -> Bool,
-) -> Bool {
+pub fn outranks<C: Owned, S: Owned>(a: Scored<C, S>, b: Scored<C, S>, goal: Goal<S>) -> Bool {
   claim if a.is_feasible() and not b.is_feasible() { result }
   claim if b.is_feasible() and not a.is_feasible() { not result }
 
   if a.violation != b.violation { return a.violation < b.violation }
 
   // Asking both ways makes a comparison that's written with <= see ties as one with < does.
-  is_better(a.score, b.score) and not is_better(b.score, a.score)
+  goal.prefers(a.score, b.score) and not goal.prefers(b.score, a.score)
 }
 
 // Puts the best first, and leaves any that tie in the order that they had.
-pub fn rank<C: Owned, S: Owned + Equal>(
-  edit group: List<Scored<C, S>>,
-  is_better: fn(S, S) -> Bool,
-) {
+pub fn rank<C: Owned, S: Owned + Equal>(edit group: List<Scored<C, S>>, goal: Goal<S>) {
   claim group.size == old group.size
   claim every scored in group { is_among(scored, old group) }
-  claim if is_consistent(is_better) and are_rankable(old group) { is_best_first(group, is_better) }
-  claim if is_consistent(is_better) and are_rankable(old group) {
-    every scored in old group { is_as_good(group.first(), scored, is_better) }
+  claim if is_consistent(goal) and are_rankable(old group) { is_best_first(group, goal) }
+  claim if is_consistent(goal) and are_rankable(old group) {
+    every scored in old group { is_as_good(group.first(), scored, goal) }
   }
 
-  group.sort_with((a, b) => outranks(a, b, is_better))
+  group.sort_with((a, b) => outranks(a, b, goal))
 }
 
 // Whether a score holds no NaN. Any other is refused, so a comparison is never asked about one.
 pub spec fn is_rankable<S: Owned + Equal>(score: S) -> Bool { score == score }
 
 // Two scores tie if neither beats the other.
-pub spec fn beats<S: Owned>(a: S, b: S, is_better: fn(S, S) -> Bool) -> Bool {
-  is_better(a, b) and not is_better(b, a)
+pub spec fn beats<S: Owned>(a: S, b: S, goal: Goal<S>) -> Bool {
+  goal.prefers(a, b) and not goal.prefers(b, a)
 }
 
 // Whether wins carry over: if a beats b and b beats c, then a beats c. That's enough to keep a
 // best.
-pub spec fn is_transitive<S: Owned + Equal>(is_better: fn(S, S) -> Bool) -> Bool {
+pub spec fn is_transitive<S: Owned + Equal>(goal: Goal<S>) -> Bool {
   every a: S {
     every b: S {
       every c: S {
         if is_rankable(a) and is_rankable(b) and is_rankable(c) {
-          if beats(a, b, is_better) and beats(b, c, is_better) { beats(a, c, is_better) }
+          if beats(a, b, goal) and beats(b, c, goal) { beats(a, c, goal) }
         }
       }
     }
@@ -72,14 +67,14 @@ pub spec fn is_transitive<S: Owned + Equal>(is_better: fn(S, S) -> Bool) -> Bool
 
 // Whether ties carry over as well as wins, which an island needs in order to sort its members. Put
 // another way, if a beats c, then any b either loses to a or beats c.
-pub spec fn is_consistent<S: Owned + Equal>(is_better: fn(S, S) -> Bool) -> Bool {
-  claim if result { is_transitive(is_better) }
+pub spec fn is_consistent<S: Owned + Equal>(goal: Goal<S>) -> Bool {
+  claim if result { is_transitive(goal) }
 
   every a: S {
     every b: S {
       every c: S {
         if is_rankable(a) and is_rankable(b) and is_rankable(c) {
-          if beats(a, c, is_better) { beats(a, b, is_better) or beats(b, c, is_better) }
+          if beats(a, c, goal) { beats(a, b, goal) or beats(b, c, goal) }
         }
       }
     }
@@ -91,23 +86,20 @@ pub spec fn is_consistent<S: Owned + Equal>(is_better: fn(S, S) -> Bool) -> Bool
 pub spec fn is_as_good<C: Owned, S: Owned>(
   best: Scored<C, S>?,
   rival: Scored<C, S>,
-  is_better: fn(S, S) -> Bool,
+  goal: Goal<S>,
 ) -> Bool {
   leader = best else return false
   if leader.violation == rival.violation {
-    not beats(rival.score, leader.score, is_better)
+    not beats(rival.score, leader.score, goal)
   } else {
     leader.violation < rival.violation
   }
 }
 
 // Whether each of these is as good as all that come after it.
-pub spec fn is_best_first<C: Owned, S: Owned>(
-  ranked: [Scored<C, S>],
-  is_better: fn(S, S) -> Bool,
-) -> Bool {
+pub spec fn is_best_first<C: Owned, S: Owned>(ranked: [Scored<C, S>], goal: Goal<S>) -> Bool {
   every later in 0..ranked.size {
-    every earlier in 0..later { is_as_good(ranked[earlier], ranked[later], is_better) }
+    every earlier in 0..later { is_as_good(ranked[earlier], ranked[later], goal) }
   }
 }
 

@@ -2,23 +2,24 @@
 
 import ./batch { Batch, Results }
 import ./constraint { Constraint }
+import ./goal { Goal }
 import ./island { Population }
 
 // Moves each island's scored candidates out of `results`, and into its population.
 pub fn admit_children<C: Owned, S: Owned + Equal>(
   edit populations: [Population<C, S>],
   edit results: [Results<C, S>],
-  is_better: fn(S, S) -> Bool,
+  goal: Goal<S>,
 ) {
   require results.size == populations.size
 
   claim every at in 0..populations.size {
-    populations[at].has_admitted((old populations)[at], (old results)[at].scored, is_better)
+    populations[at].has_admitted((old populations)[at], (old results)[at].scored, goal)
       and identical(results[at].failed, (old results)[at].failed)
   }
 
   for at, edit population in populations {
-    population.admit(replace(edit results[at].scored, []), is_better)
+    population.admit(replace(edit results[at].scored, []), goal)
   }
 }
 
