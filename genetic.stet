@@ -6,7 +6,7 @@ import random
 import ./src/batch { Batch }
 import ./src/choices
 import ./src/constraint
-import ./src/goal { Goal }
+import ./src/goal as goals { Goal }
 import ./src/turnover { admit_children, breed_batch }
 import ./src/island { Population }
 import ./src/migration as migrations
@@ -20,6 +20,7 @@ pub type Violation = ranking.Violation
 pub type Entry<C: Owned> = batch.Entry<C>
 pub type Scored<C: Owned, S: Owned> = ranking.Scored<C, S>
 pub type Refusal = batch.Refusal
+pub type Objective<S: Owned> = goals.Objective<S>
 pub type Count = selection.Count
 pub type Share = selection.Share
 pub type Choices<T: Owned> = choices.Choices<T>
@@ -47,6 +48,13 @@ SetupError is Shown {
       :unknown_island(at) => "a migration route names island {at}, which doesn't exist"
     }
   }
+}
+
+// This isn't a SetupError, so that callers of `new` don't have a case to handle that can't happen.
+pub data NoObjectives {}
+
+NoObjectives is Shown {
+  fn text(self) -> Text { "an optimiser needs at least one objective" }
 }
 
 // The generation can't end yet, because this many candidates are still to be answered.
@@ -93,29 +101,41 @@ pub fn Optimiser.new(
   take constraints: List<Constraint<C>> = [],
   take migration: Migration = Migration {},
 ) -> Optimiser<C, S> fails SetupError {
-  claim succeeds
-    == (not islands.is_empty()
-      and islands.all(settings => not settings.starters.is_empty())
-      and migrations.stays_within((old migration).pattern, islands.size))
-
-  claim if succeeds { identical(result.goal, Goal<S>.comparison(old is_better)) }
+  claim succeeds == can_start(islands, old migration)
   claim if succeeds {
-    identical(result.constraints, old constraints) and result.obeys_constraints()
+    result.is_start_of(islands, :comparison(old is_better), old constraints, old migration)
   }
 
+  set_up(islands, :comparison(is_better), seed, constraints, migration)
+}
+
+// Starts a run that looks for the best trade-offs between these objectives.
+pub fn Optimiser.with_objectives(
+  islands: [Island<C>],
+  take objectives: List<Objective<S>>,
+  seed: i128,
+  take constraints: List<Constraint<C>> = [],
+  take migration: Migration = Migration {},
+) -> Optimiser<C, S> fails SetupError | NoObjectives {
+  claim succeeds == (not (old objectives).is_empty() and can_start(islands, old migration))
   claim if succeeds {
-    identical(result.migration, old migration) and result.island_count() == islands.size
+    result.is_start_of(islands, :objectives(old objectives), old constraints, old migration)
   }
 
-  claim if succeeds {
-    every at, settings in islands {
-      result.populations[at].size == (settings.size else settings.starters.size)
-        and result.populations[at].children == (settings.children else result.populations[at].size)
-    }
-  }
+  if objectives.is_empty() { fail NoObjectives {} }
+  set_up(islands, :objectives(objectives), seed, constraints, migration)
+}
 
+fn set_up<C: Owned + Copy, S: Owned + Copy + Equal>(
+  islands: [Island<C>],
+  take goal: Goal<S>,
+  seed: i128,
+  take constraints: List<Constraint<C>>,
+  take migration: Migration,
+) -> Optimiser<C, S> fails SetupError {
+  claim succeeds == can_start(islands, old migration)
   claim if succeeds {
-    every scored: Scored<C, S> { not result.remembers(scored) }
+    result.is_start_of(islands, old goal, old constraints, old migration)
   }
 
   if islands.is_empty() { fail :no_islands }
@@ -128,13 +148,13 @@ pub fn Optimiser.new(
     if settings.starters.is_empty() { fail :no_starters(at) }
 
     // Each island has its own random numbers, so that nothing on another one can affect it.
-    var population = Population<C, S>.new(settings, random.stream(seed, at + 1))
+    var population = Population<C, S>.new(settings, goal, random.stream(seed, at + 1))
     first_batch.add_all(at, settings.starters, constraints, edit population.rng)
     populations.push(population)
   }
 
   Optimiser {
-    goal: :comparison(is_better),
+    goal,
     constraints,
     populations,
     migration,
@@ -197,7 +217,7 @@ pub fn Optimiser.score(edit self, id: Id, take score: S) fails Refusal {
     }
   }
 
-  @batch.score(id, score)
+  @batch.score(id, score, @goal)
 }
 
 // Says that a candidate won't get a score, so that its generation can end without one.
@@ -317,6 +337,32 @@ pub fn Optimiser.advance(edit self) fails Waiting uses nothing {
 fn counter_is_full() -> never { panic("a run can't have more than 2^56 candidates") }
 
 // The claims above are written in terms of these definitions.
+
+spec fn can_start<C: Owned>(islands: [Island<C>], migration: Migration) -> Bool {
+  not islands.is_empty()
+    and islands.all(settings => not settings.starters.is_empty())
+    and migrations.stays_within(migration.pattern, islands.size)
+}
+
+// Whether the optimiser has these settings, and nothing has been scored.
+spec fn Optimiser.is_start_of(
+  self,
+  islands: [Island<C>],
+  goal: Goal<S>,
+  constraints: List<Constraint<C>>,
+  migration: Migration,
+) -> Bool {
+  identical(@goal, goal)
+    and identical(@constraints, constraints)
+    and @obeys_constraints()
+    and identical(@migration, migration)
+    and @island_count() == islands.size
+    and (every at, settings in islands {
+      @populations[at].size == (settings.size else settings.starters.size)
+        and @populations[at].children == (settings.children else @populations[at].size)
+    })
+    and every scored: Scored<C, S> { not @remembers(scored) }
+}
 
 pub spec fn Optimiser.is_pending(self, id: Id) -> Bool { @batch.is_waiting_for(id) }
 

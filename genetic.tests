@@ -154,7 +154,16 @@ test "each island picks parents and mates by its own selection" {
 
 test "by default, an island has one elite and holds tournaments of 2" {
   island = island_from([1])
-  expect island.elites == 1 and island.selection is :tournament(2)
+  expect island.selection is :tournament(2)
+
+  // Every child is worse than its parents, so only an elite survives.
+  var optimiser = start([island_from([1, 2, 3])])
+  for _ in 0..2 {
+    for entry in optimiser.pending() { optimiser.score(entry.id, entry.id) }
+    optimiser.advance()
+  }
+
+  expect optimiser.members(0).map(member => member.id) == [0, 3, 4]
 }
 
 fn make_even(edit n: Int, edit _rng: Rng) { n -= n.floor_mod(2) }

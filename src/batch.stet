@@ -91,12 +91,14 @@ pub fn Batch.pending<C: Owned + Copy, S: Owned + Equal>(self) -> List<Entry<C>> 
   @slots.filter_map(slot => if slot is :waiting(entry) { entry } else { none })
 }
 
-pub fn Batch.score<C: Owned + Copy, S: Owned + Equal>(edit self, id: Id, take score: S)
-    fails Refusal {
+pub fn Batch.score<C: Owned + Copy, S: Owned + Equal>(
+  edit self,
+  id: Id,
+  take score: S,
+  goal: Goal<S>,
+) fails Refusal {
   Entry { island, candidate, violation, .. } = @waiting_entry(id)
-
-  // Every comparison with a NaN is false, so once one was the best, nothing could ever beat it.
-  if score != score { fail :not_a_number(id) }
+  if not goal.can_rank(score) { fail :not_a_number(id) }
 
   @slots[id - @first_id] = :scored(Scored { id, island, candidate, violation, score })
   @waiting -= 1

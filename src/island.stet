@@ -5,6 +5,7 @@ import ./goal { Goal }
 import ./operator { Operator, breed }
 import ./ranking { Scored, are_rankable, is_among, is_as_good, is_best_first, is_consistent, rank }
 import ./selection { Count, Selection }
+import ./tradeoffs { best_in_layers }
 
 pub data Island<C: Owned> {
   // The island's first batch.
@@ -19,8 +20,9 @@ pub data Island<C: Owned> {
   children: Count? = none,
 
   // How many of the best members only give way to newcomers that are at least as good. The rest
-  // give way to any. If it's the size or more, parents and children compete on equal terms.
-  elites: Count = 1,
+  // give way to any. If it's the size or more, parents and children compete on equal terms. By
+  // default it's 1 with a comparison, and the size with objectives.
+  elites: Count? = none,
 }
 
 pub type Population<C: Owned, S: Owned + Equal> {
@@ -37,6 +39,7 @@ pub type Population<C: Owned, S: Owned + Equal> {
 
 pub fn Population.new<C: Owned + Copy, S: Owned + Equal>(
   island: Island<C>,
+  goal: Goal<S>,
   rng: Rng,
 ) -> Population<C, S> {
   require not island.starters.is_empty()
@@ -47,28 +50,47 @@ pub fn Population.new<C: Owned + Copy, S: Owned + Equal>(
     selection: island.selection,
     size,
     children: island.children else size,
-    elites: island.elites,
+    elites: island.elites else default_elites(goal, size),
     rng,
     members: [],
   }
 }
 
+fn default_elites<S: Owned>(goal: Goal<S>, size: Count) -> Count {
+  match goal {
+    :comparison(_) => 1
+    :objectives(_) => size
+  }
+}
+
 // Makes room for newcomers by dropping the worst members, but not the elites. If there are then
 // still too many, the best stay.
-pub fn Population.admit(edit self, take newcomers: List<Scored<C, S>>, goal: Goal<S>) {
+pub fn Population.admit<C: Owned + Copy, S: Owned + Copy + Equal>(
+  edit self,
+  take newcomers: List<Scored<C, S>>,
+  goal: Goal<S>,
+) {
   claim @members.size == min(@size, old @members.size + (old newcomers).size)
   claim @has_admitted(old self, old newcomers, goal)
+
+  // Room depends on who else is there, so ranking the survivors again could change their order.
+  if newcomers.is_empty() and goal is :objectives(_) { return }
 
   @members.truncate(max(@elites, @size - newcomers.size))
 
   // Newcomers go first so that they win ties, which lets a population drift across a plateau.
   newcomers.append(replace(edit @members, []))
-  rank(edit newcomers, goal)
-  newcomers.truncate(@size)
+  match goal {
+    :comparison(_) => {
+      rank(edit newcomers, goal)
+      newcomers.truncate(@size)
 
-  // Otherwise every island would keep room for a migrant from every other.
-  newcomers.shrink_to_fit()
-  @members = newcomers
+      // Otherwise every island would keep room for a migrant from every other.
+      newcomers.shrink_to_fit()
+      @members = newcomers
+    }
+    :objectives(objectives) => @members = best_in_layers(newcomers, @size, objectives)
+  }
 }
 
 // Breeds the next batch. An island on which nothing has been scored yet has no members, so it

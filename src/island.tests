@@ -7,7 +7,7 @@ const lowest = Goal<Int>.comparison(is_lower)
 // Each candidate is its own score, and children are plain copies.
 fn island_of(size: Count, elites: Count) -> Population<Int, Int> {
   island = Island<Int> { starters: [0], operator: :sequence([]), size, elites }
-  Population<Int, Int>.new(island, random.new(1))
+  Population<Int, Int>.new(island, lowest, random.new(1))
 }
 
 fn admit_numbers(edit population: Population<Int, Int>, numbers: [Int]) {
@@ -43,7 +43,7 @@ test "a newcomer wins a tie" {
 
 test "the size and the number of children follow from the starters" {
   island = Island<Int> { starters: [1, 2, 3], operator: :sequence([]) }
-  population = Population<Int, Int>.new(island, random.new(1))
+  population = Population<Int, Int>.new(island, lowest, random.new(1))
   expect population.size == 3 and population.children == 3
 }
 
@@ -56,7 +56,8 @@ test "failed candidates only breed while there's no member" {
 
 test "failed candidates have no rank, so the selection doesn't apply to them" {
   island = Island<Int> { starters: [0], operator: :sequence([]), selection: :tournament(99) }
-  var population = Population<Int, Int>.new(Island { ..island, children: 3000 }, random.new(1))
+  var population =
+    Population<Int, Int>.new(Island { ..island, children: 3000 }, lowest, random.new(1))
   children = population.breed([7, 8, 9])
   expect [7, 8, 9].all(parent => 900 < children.count(child => child == parent) < 1100)
 }

@@ -8,7 +8,7 @@ const lowest = Goal<Int>.comparison(is_lower)
 // An island of three, whose members are their own ids and scores.
 fn population_of(numbers: [Int]) -> Population<Int, Int> {
   island = Island<Int> { starters: [0], operator: :sequence([]), size: 3 }
-  var population = Population<Int, Int>.new(island, random.new(1))
+  var population = Population<Int, Int>.new(island, lowest, random.new(1))
   members = numbers.map(n => Scored { id: n, island: 0, candidate: n, violation: 0.0, score: n })
   population.admit(members, lowest)
   population

@@ -6,7 +6,7 @@ import ./goal { Goal }
 import ./island { Population }
 
 // Moves each island's scored candidates out of `results`, and into its population.
-pub fn admit_children<C: Owned, S: Owned + Equal>(
+pub fn admit_children<C: Owned + Copy, S: Owned + Copy + Equal>(
   edit populations: [Population<C, S>],
   edit results: [Results<C, S>],
   goal: Goal<S>,

@@ -1,0 +1,96 @@
+// Small runs with objectives, whose outcomes were worked out by hand.
+
+import genetic { Island, Migration, NoObjectives, Objective, Optimiser, Scored }
+
+// Each candidate is its own score, and children are plain copies.
+type Pair = (F64, F64)
+type Run = Optimiser<Pair, Pair>
+
+fn first(pair: Pair) -> F64 { pair.0 }
+fn second(pair: Pair) -> F64 { pair.1 }
+
+const both_lower: List<Objective<Pair>> = [:lower(first), :lower(second)]
+
+fn island_of(starters: [(Int, Int)]) -> Island<Pair> {
+  Island { starters: starters.map(((x, y)) => (F64(x), F64(y))), operator: :sequence([]) }
+}
+
+fn after_one_generation(islands: [Island<Pair>], take migration: Migration = Migration {}) -> Run {
+  var run = Run.with_objectives(islands, both_lower, 1, migration: migration)
+  run.score_pending(pair => pair)
+  run.advance()
+  run
+}
+
+fn scores(group: [Scored<Pair, Pair>]) -> Text { "{group.map(scored => scored.score)}" }
+fn ids(group: [Scored<Pair, Pair>]) -> List<Int> { group.map(scored => scored.id) }
+
+test "a run needs an objective, as well as what any run needs" {
+  expect Run.with_objectives([island_of([(1, 1)])], [], 1) fails NoObjectives {}
+  expect Run.with_objectives([], both_lower, 1) fails :no_islands
+  expect "{NoObjectives {}}" == "an optimiser needs at least one objective"
+}
+
+fn lift_over_drag(pair: Pair) -> F64 { pair.0 / pair.1 }
+
+test "a score is refused if an objective makes a NaN of it, but not an infinity" {
+  var run = Run.with_objectives([island_of([(1, 1)])], [:higher(lift_over_drag), :lower(second)], 1)
+  expect run.score(0, (0.0, 0.0)) fails :not_a_number(0)
+  expect run.score_pending(_ => (0.0, 0.0)) fails :not_a_number(0)
+  expect run.pending().map(entry => entry.id) == [0] and run.best() is none
+  run.score(0, (5.0, 0.0))
+  expect run.score(0, (0.0, 0.0)) fails :repeated(0)
+  run.advance()
+  expect scores(run.members(0)) == "[(5, 0)]"
+}
+
+test "an island keeps the candidates that nothing dominates" {
+  run = after_one_generation([Island { ..island_of([(5, 5), (9, 0), (1, 1)]), size: 2 }])
+  expect scores(run.members(0)) == "[(1, 1), (9, 0)]"
+}
+
+const seven: List<(Int, Int)> = [(60, 60), (1, 99), (100, 0), (50, 50), (2, 98), (0, 100), (0, 100)]
+
+test "a layer has its ends first, then the rest by room, and then repeats" {
+  expect scores(after_one_generation([island_of(seven)]).members(0))
+    == "[(0, 100), (100, 0), (50, 50), (2, 98), (1, 99), (0, 100), (60, 60)]"
+  expect scores(after_one_generation([Island { ..island_of(seven), size: 4 }]).members(0))
+    == "[(0, 100), (100, 0), (50, 50), (2, 98)]"
+}
+
+test "a newcomer takes the place of a member that it equals, which goes last in the layer" {
+  var run = after_one_generation([Island { ..island_of([(0, 9), (9, 0)]), size: 4, children: 2 }])
+  run.score(3, (0.0, 9.0))
+  run.score(2, (10.0, 10.0))
+  run.advance()
+  expect ids(run.members(0)) == [3, 1, 0, 2] and run.best()?.id == 0
+}
+
+test "an island that nobody joins keeps its order" {
+  // Among the survivors alone, (54, 46) would have the most room.
+  island = Island {
+    ..island_of([(0, 100), (20, 80), (50, 50), (51, 49), (52, 48), (53, 47), (54, 46), (100, 0)]),
+    size: 5,
+  }
+
+  var run = after_one_generation([island], Migration { interval: 1 })
+  expect ids(run.members(0)) == [0, 7, 1, 6, 2]
+  run.score_pending(_ => none)
+  run.advance()
+  expect ids(run.members(0)) == [0, 7, 1, 6, 2]
+}
+
+fn after_migration(elites: genetic.Count?) -> List<Text> {
+  islands = [
+    Island { ..island_of([(0, 9), (4, 4), (9, 0)]), elites },
+    Island { ..island_of([(1, 10), (5, 5), (10, 1)]), elites },
+  ]
+
+  run = after_one_generation(islands, Migration { interval: 1, migrants: 2 })
+  [scores(run.members(0)), scores(run.members(1))]
+}
+
+test "migrants compete with every member, unless an island has fewer elites" {
+  expect after_migration(none) == ["[(0, 9), (9, 0), (4, 4)]", "[(0, 9), (9, 0), (5, 5)]"]
+  expect after_migration(1) == ["[(0, 9), (10, 1), (1, 10)]", "[(0, 9), (9, 0), (1, 10)]"]
+}
