@@ -13,6 +13,7 @@ import ./src/migration as migrations
 import ./src/operator
 import ./src/ranking
 import ./src/selection
+import ./src/tradeoffs { Front }
 
 pub type Rng = random.Rng
 pub type Id = ranking.Id
@@ -78,6 +79,9 @@ pub type Optimiser<C: Owned + Copy, S: Owned + Copy + Equal> {
 
   // The best of the generations before this one.
   earlier_best: Scored<C, S>?,
+
+  // Their front, if the run has objectives.
+  earlier_front: Front<C, S>,
 }
   claim if @earlier_best is some(best) { ranking.is_rankable(best.score) }
   claim migrations.have_rankable_members(@populations)
@@ -162,6 +166,7 @@ fn set_up<C: Owned + Copy, S: Owned + Copy + Equal>(
     generation: 0,
     batch: first_batch,
     earlier_best: none,
+    earlier_front: [],
   }
 }
 
@@ -249,7 +254,7 @@ pub fn Optimiser.score_pending<C: Owned + Copy, S: Owned + Copy + Equal, E>(
 }
 
 // Returns the best candidate that has been scored so far, even in a generation that hasn't ended.
-// It looks at the whole of the current batch.
+// It looks at the whole of the current batch. With objectives, it's the first of the front.
 pub fn Optimiser.best(self) -> Scored<C, S>? {
   claim if result is some(best) { @remembers(best) }
   claim if @has_transitive_order() {
@@ -259,6 +264,16 @@ pub fn Optimiser.best(self) -> Scored<C, S>? {
   }
 
   @batch.best(@earlier_best, @goal)
+}
+
+// Returns the candidates that have been scored so far and that no other dominates, best first by
+// the first objective, then by the second, and so on. Of those that are equal in every objective,
+// it only has the lowest id. In a run with a comparison, it's the best alone.
+pub fn Optimiser.front(self) -> List<Scored<C, S>> {
+  match @goal {
+    :comparison(_) => if @best() is some(best) { [best] } else { [] }
+    :objectives(objectives) => @batch.front(@earlier_front, objectives).map(shared => shared.value)
+  }
 }
 
 // Returns an island's members, best first. They only change when a generation ends.
@@ -321,6 +336,7 @@ pub fn Optimiser.advance(edit self) fails Waiting uses nothing {
   if @batch.waiting > 0 { fail Waiting { count: @batch.waiting } }
 
   @earlier_best = @best()
+  if @goal is :objectives(objectives) { @earlier_front = @batch.front(@earlier_front, objectives) }
   @generation = Size.of(@generation + 1) else counter_is_full()
   first_id = Size.of(@batch.next_id()) else counter_is_full()
   ended = replace(edit @batch, Batch<C, S>.new(first_id))

@@ -5,10 +5,11 @@
 
 import random { Rng }
 import ./constraint { Constraint, enforce, is_enforced }
-import ./goal { Goal }
+import ./goal { Goal, Objective }
 import ./ranking {
   Id, Scored, Violation, is_among, is_as_good, is_rankable, is_transitive, outranks,
 }
+import ./tradeoffs { Front, undominated }
 
 // A candidate that's handed out to be scored.
 pub data Entry<C: Owned> { id: Id, island: Size, candidate: C, violation: Violation }
@@ -156,6 +157,21 @@ pub fn Batch.best<C: Owned + Copy, S: Owned + Copy + Equal>(
   }
 
   best
+}
+
+// Returns the front of `earlier` and this batch's scored candidates. As in `best`, a tie goes to
+// the one that was handed out first.
+pub fn Batch.front<C: Owned + Copy, S: Owned + Copy + Equal>(
+  self,
+  earlier: Front<C, S>,
+  objectives: [Objective<S>],
+) -> Front<C, S> {
+  var group = copy earlier
+  for slot in @slots {
+    if slot is :scored(scored) { group.push(Frozen.of(scored)) }
+  }
+
+  undominated(group, objectives)
 }
 
 // What became of one island's candidates.

@@ -2,7 +2,7 @@
 // is only asked once about a score.
 
 import ./goal { Objective }
-import ./layer { in_layers }
+import ./layer { front_of, in_layers }
 import ./point { Point }
 import ./ranking { Scored }
 import ./staircase { Cost }
@@ -24,4 +24,17 @@ pub fn best_in_layers<C: Owned + Copy, S: Owned + Copy>(
 ) -> List<Scored<C, S>> {
   points = List.filled_by(group.size, at => point_of(group[at], at, objectives))
   in_layers(points).first_items(count).map(point => group[point.at])
+}
+
+// A front may be far larger than a batch, so each generation's shares its candidates with the last.
+pub type Front<C: Owned, S: Owned> = List<Frozen<Scored<C, S>>>
+
+// Returns those of the group that none of it dominates, in the front's order. Of equal ones, it
+// only has the one that was listed first.
+pub fn undominated<C: Owned, S: Owned>(
+  group: Front<C, S>,
+  objectives: [Objective<S>],
+) -> Front<C, S> {
+  points = List.filled_by(group.size, at => point_of(group[at].value, at, objectives))
+  front_of(points).map(point => group[point.at])
 }

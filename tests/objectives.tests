@@ -94,3 +94,60 @@ test "migrants compete with every member, unless an island has fewer elites" {
   expect after_migration(none) == ["[(0, 9), (9, 0), (4, 4)]", "[(0, 9), (9, 0), (5, 5)]"]
   expect after_migration(1) == ["[(0, 9), (10, 1), (1, 10)]", "[(0, 9), (9, 0), (1, 10)]"]
 }
+
+const six: List<(Int, Int)> = [(5, 5), (9, 0), (1, 7), (6, 6), (5, 5), (1, 8)]
+
+fn score_in_turn(edit run: Run, order: [Int]) {
+  for id in order { run.score(id, (F64(six[id].0), F64(six[id].1))) }
+}
+
+test "the front is empty at first, and counts a candidate as soon as it's scored" {
+  var run = Run.with_objectives([island_of(six)], both_lower, 1)
+  expect run.front().is_empty()
+  score_in_turn(edit run, [3, 4])
+  expect run.front()
+    == [Scored { id: 4, island: 0, candidate: (5.0, 5.0), violation: 0.0, score: (5.0, 5.0) }]
+}
+
+test "the front is in order and has the lowest id of equals, in whatever order scores arrive" {
+  var order: List<Int> = [0, 1, 2, 3, 4, 5]
+  for at in 0..5 { order.swap(at, each(at..6)) }
+  var run = Run.with_objectives([island_of(six)], both_lower, 1)
+  score_in_turn(edit run, order)
+  expect ids(run.front()) == [2, 0, 1] and run.best()?.id == 2
+}
+
+test "higher may be better in an objective" {
+  var run = Run.with_objectives([island_of(six)], [:lower(first), :higher(second)], 1)
+  run.score_pending(pair => pair)
+  expect ids(run.front()) == [5] and run.best()?.id == 5
+}
+
+test "a smaller violation dominates, whatever the scores" {
+  // Here a candidate's first part is its violation.
+  island = island_of([(2, 0), (1, 0), (1, 0), (0, 0)])
+  var run = Run.with_objectives([island], both_lower, 1, [:measure(first)])
+  for id, score in [(0.0, 0.0), (4.0, 1.0), (3.0, 3.0)] { run.score(id, score) }
+  expect scores(run.front()) == "[(3, 3), (4, 1)]"
+  run.score(3, (9.0, 9.0))
+  expect scores(run.front()) == "[(9, 9)]"
+}
+
+test "the front keeps trade-offs that no island did" {
+  var run = after_one_generation([Island { ..island_of([(9, 1), (5, 5), (1, 9)]), size: 1 }])
+  expect scores(run.members(0)) == "[(1, 9)]" and scores(run.front()) == "[(1, 9), (5, 5), (9, 1)]"
+  for generation in 0..10 {
+    run.score_pending(_ => if generation % 3 == 0 { none } else { (10.0, 10.0) })
+    run.advance()
+  }
+
+  expect scores(run.front()) == "[(1, 9), (5, 5), (9, 1)]"
+}
+
+test "with a comparison, the front is the best alone" {
+  var run =
+    Optimiser<Pair, Int>.new([island_of([(0, 0), (0, 0), (0, 0)])], genetic.lower_is_better, 1)
+  expect run.front().is_empty()
+  for id, score in [4, 2, 2] { run.score(id, score) }
+  expect run.front().map(scored => scored.id) == [1]
+}
