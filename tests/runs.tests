@@ -1,6 +1,6 @@
 // Whole runs, seen from outside the package, with every feature in use at once.
 
-import genetic { Entry, Island, Migration, Optimiser, Rng, Route, Scored }
+import genetic { Constraint, Entry, Island, Migration, Objective, Optimiser, Rng, Route, Scored }
 import random
 import tasks
 
@@ -18,7 +18,7 @@ fn beats_in_a_circle(a: Int, b: Int) -> Bool { (a - b).floor_mod(3) == 1 }
 
 type Few = Int where 1 <= it <= 5
 type Starters = List<i8> where 1 <= it.size <= 5
-data IslandPlan { starters: Starters, size: Few, children: Few, elites: Few }
+data IslandPlan { starters: Starters, size: Few, children: Few, elites: Few? }
 type IslandPlans = List<IslandPlan> where 1 <= it.size <= 3
 type PatternPlan = ring | all_to_all | random | routes(List<(Few, Few)>)
 data Plan { islands: IslandPlans, pattern: PatternPlan, interval: Few, migrants: Few, seed: Int }
@@ -28,14 +28,14 @@ fn routes_within(listed: [(Few, Few)], count: Int) -> List<Route> {
   listed.map(((from, to)) => (Size(from % count), Size(to % count)))
 }
 
-fn start(plan: Plan, take is_better: fn(Int, Int) -> Bool) -> Optimiser<Int, Int> {
+fn settings_of(plan: Plan) -> (List<Island<Int>>, Migration) {
   islands = plan.islands.map(island => Island<Int> {
     starters: island.starters.map(n => Int(n)),
     operator: :sequence([:sometimes(0.7, :crossover(average)), :mutation(nudge)]),
     selection: :one_of([(2.0, :tournament(3)), (1.0, :among_best(0.5, :linear_rank))]),
     size: island.size,
     children: island.children,
-    elites: island.elites,
+    elites: island.elites.map(count => genetic.Count(count)),
   })
 
   migration = Migration {
@@ -49,13 +49,14 @@ fn start(plan: Plan, take is_better: fn(Int, Int) -> Bool) -> Optimiser<Int, Int
     migrants: plan.migrants,
   }
 
-  Optimiser<Int, Int>.new(
-    islands,
-    is_better,
-    plan.seed,
-    [:measure(excess_over_twenty), :repair(make_even)],
-    migration,
-  )
+  (islands, migration)
+}
+
+const constraints: List<Constraint<Int>> = [:measure(excess_over_twenty), :repair(make_even)]
+
+fn start(plan: Plan, take is_better: fn(Int, Int) -> Bool) -> Optimiser<Int, Int> {
+  (islands, migration) = settings_of(plan)
+  Optimiser<Int, Int>.new(islands, is_better, plan.seed, constraints, migration)
 }
 
 // The scores are noisy and have many ties, and a quarter of the candidates fail.
@@ -73,15 +74,51 @@ fn look_alike(a: Optimiser<Int, Int>, b: Optimiser<Int, Int>) -> Bool {
     if a.members(at) != b.members(at) { return false }
   }
 
-  a.generation == b.generation and a.pending() == b.pending() and a.best() == b.best()
+  a.generation == b.generation
+    and a.pending() == b.pending()
+    and a.best() == b.best()
+    and a.front() == b.front()
+}
+
+// Any objective on five kinds of score.
+data Aim { is_higher_better: Bool, levels: [Few; 5] }
+type Aims = List<Aim> where 1 <= it.size <= 4
+
+// Level 1 is minus infinity, and the others are unevenly spaced.
+fn value_in(score: Int, aim: Aim) -> F64 {
+  [-F64.infinity(), -1.0, 0.0, 3.0, 7.0][aim.levels[score % 5] - 1]
+}
+
+fn start_with_aims(plan: Plan, aims: [Aim]) -> Optimiser<Int, Int> {
+  (islands, migration) = settings_of(plan)
+  objectives = aims.map(aim => if aim.is_higher_better {
+    Objective<Int>.higher(value_in(_, aim))
+  } else {
+    Objective<Int>.lower(value_in(_, aim))
+  })
+
+  Optimiser<Int, Int>.with_objectives(islands, objectives, plan.seed, constraints, migration)
+}
+
+type Kind = consistent | circular | objectives
+
+fn start_as(plan: Plan, kind: Kind) -> Optimiser<Int, Int> {
+  match kind {
+    :consistent => start(plan, genetic.lower_is_better)
+    :circular => start(plan, beats_in_a_circle)
+    :objectives => start_with_aims(plan, [
+      Aim { is_higher_better: false, levels: [2, 3, 4, 5, 5] },
+      Aim { is_higher_better: true, levels: [2, 3, 4, 5, 1] },
+    ])
+  }
 }
 
 test "shuffled, repeated and stray scores give the same run as orderly ones" (
   plan: Plan,
   seed: Int,
 ) {
-  is_better: fn(Int, Int) -> Bool = each(genetic.lower_is_better<Int>, beats_in_a_circle)
-  var orderly = start(plan, is_better), unruly = start(plan, is_better), rng = random.new(seed)
+  kind = each(Kind.all)
+  var orderly = start_as(plan, kind), unruly = start_as(plan, kind), rng = random.new(seed)
   for _ in 0..8 {
     var entries = orderly.pending()
     for entry in entries { answer(edit orderly, entry.id, score_of(entry, plan.seed)) }
@@ -153,18 +190,88 @@ fn Order.key(self, scored: Scored<Int, Int>) -> (F64, Int) {
   (scored.violation, @levels[scored.score % 5])
 }
 
-// The model of who survives, as README.md and NOTES.md tell it.
-fn survivors(island: IslandPlan, members: Members, newcomers: Members, order: Order) -> Members {
-  var stayers = copy members
-  while stayers.size > island.elites and stayers.size + newcomers.size > island.size {
-    _ = stayers.pop()
+// The model of objectives, as README.md tells it.
+fn merit(scored: Scored<Int, Int>, aim: Aim) -> F64 {
+  value_in(scored.score, aim) * if aim.is_higher_better { 1.0 } else { -1.0 }
+}
+
+fn front_key(scored: Scored<Int, Int>, aims: [Aim]) -> (F64, List<F64>) {
+  (scored.violation, aims.map(aim => 0.0 - merit(scored, aim)))
+}
+
+fn dominates(a: Scored<Int, Int>, b: Scored<Int, Int>, aims: [Aim]) -> Bool {
+  a.violation < b.violation
+    or (a.violation == b.violation
+      and aims.all(aim => merit(a, aim) >= merit(b, aim))
+      and aims.any(aim => merit(a, aim) > merit(b, aim)))
+}
+
+fn undominated(group: Members, aims: [Aim]) -> Members {
+  group
+    .filter(scored => not group.any(other => dominates(other, scored, aims)))
+    .sorted_by(scored => front_key(scored, aims))
+}
+
+fn without_repeats(layer: Members, aims: [Aim]) -> Members {
+  var distinct = copy layer
+  distinct.dedup_by(scored => front_key(scored, aims))
+  distinct
+}
+
+fn best_first_in(layer: Members, aim: Aim) -> Members {
+  layer.sorted_by(scored => 0.0 - merit(scored, aim))
+}
+
+fn room(scored: Scored<Int, Int>, layer: Members, aims: [Aim]) -> F64 {
+  aims.sum(aim => {
+    line = best_first_in(layer, aim)
+    at = line.find(scored) else panic("it's in the layer")
+    range = merit(line[0], aim) - merit(line[line.size - 1], aim)
+    gap = merit(line.get(at - 1) else scored, aim) - merit(line.get(at + 1) else scored, aim)
+    if range > 0.0 and range.is_finite() { gap / range } else { 0.0 }
+  })
+}
+
+fn in_layers(group: Members, aims: [Aim]) -> Members {
+  var ranked = Members()
+  while ranked.size < group.size {
+    layer = undominated(group.filter(scored => not ranked.has(scored)), aims)
+    distinct = without_repeats(layer, aims)
+    bests = aims.map(aim => best_first_in(distinct, aim)[0])
+    by_room = distinct.sorted_by(scored => 0.0 - room(scored, distinct, aims))
+    for scored in bests + by_room + layer { ranked.push_unique(scored) }
   }
 
-  ranked = (newcomers + stayers).sorted_by(scored => order.key(scored))
+  ranked
+}
+
+type Judge = order(Order) | aims(Aims)
+
+// The lowest key is the best.
+fn Judge.key(self, scored: Scored<Int, Int>) -> (F64, List<F64>) {
+  match self {
+    :order(order) => (scored.violation, [F64(order.key(scored).1)])
+    :aims(aims) => front_key(scored, aims)
+  }
+}
+
+// The model of who survives, as README.md and NOTES.md tell it.
+fn survivors(island: IslandPlan, members: Members, newcomers: Members, judge: Judge) -> Members {
+  if judge is :aims(_) and newcomers.is_empty() { return members }
+
+  elites = island.elites else if judge is :aims(_) { island.size } else { 1 }
+  var stayers = copy members
+  while stayers.size > elites and stayers.size + newcomers.size > island.size { _ = stayers.pop() }
+
+  ranked = match judge {
+    :order(order) => (newcomers + stayers).sorted_by(scored => order.key(scored))
+    :aims(aims) => in_layers(newcomers + stayers, aims)
+  }
+
   copy ranked.first_items(island.size)
 }
 
-fn migrated(plan: Plan, islands: [Members], routes: [Route], order: Order) -> List<Members> {
+fn migrated(plan: Plan, islands: [Members], routes: [Route], judge: Judge) -> List<Members> {
   List.filled_by(islands.size, at => {
     var arrivals = Members()
     for (from, to) in routes {
@@ -173,7 +280,7 @@ fn migrated(plan: Plan, islands: [Members], routes: [Route], order: Order) -> Li
       }
     }
 
-    survivors(plan.islands[at], islands[at], arrivals, order)
+    survivors(plan.islands[at], islands[at], arrivals, judge)
   })
 }
 
@@ -201,12 +308,8 @@ fn possible_routes(pattern: PatternPlan, count: Int) -> List<List<Route>> {
   }
 }
 
-test "islands and the best agree with a plain model, under any consistent order" (
-  plan: Plan,
-  order: Order,
-) {
-  var optimiser = start(plan, is_better_in(_, _, order)), log = Members()
-  var model = plan.islands.map(_ => Members())
+fn compare_with_model(edit optimiser: Optimiser<Int, Int>, plan: Plan, judge: Judge) {
+  var log = Members(), model = plan.islands.map(_ => Members())
   for generation in 1..=11 {
     var born = plan.islands.map(_ => Members())
     for entry in optimiser.pending() {
@@ -220,7 +323,7 @@ test "islands and the best agree with a plain model, under any consistent order"
 
     optimiser.advance()
     for at, island in plan.islands {
-      model[at] = survivors(island, model[at], born[at], order)
+      model[at] = survivors(island, model[at], born[at], judge)
       log.extend(born[at])
       expect optimiser.pending().count(entry => entry.island == at) == island.children
     }
@@ -228,15 +331,49 @@ test "islands and the best agree with a plain model, under any consistent order"
     actual = List.filled_by(model.size, at => copy optimiser.members(at))
     if generation % plan.interval == 0 {
       ways = possible_routes(plan.pattern, model.size)
-      expect ways.any(routes => migrated(plan, model, routes, order) == actual)
+      expect ways.any(routes => migrated(plan, model, routes, judge) == actual)
       model = copy actual
     } else {
       expect actual == model
     }
 
     // Whatever the model says, an island leads with one that's as good as any that it has bred.
-    expect log.all(scored => order.key(actual[scored.island][0]) <= order.key(scored))
-    expect optimiser.best() == log.min_by(scored => (order.key(scored), scored.id))
+    expect log.all(scored => judge.key(actual[scored.island][0]) <= judge.key(scored))
+    expect optimiser.best() == log.min_by(scored => (judge.key(scored), scored.id))
+  }
+}
+
+test "islands and the best agree with a plain model, under any consistent order" (
+  plan: Plan,
+  order: Order,
+) {
+  var optimiser = start(plan, is_better_in(_, _, order))
+  compare_with_model(edit optimiser, plan, :order(order))
+}
+
+test "islands and the best agree with a plain model, under any objectives" (
+  plan: Plan,
+  aims: Aims,
+) {
+  var optimiser = start_with_aims(plan, aims)
+  compare_with_model(edit optimiser, plan, :aims(aims))
+}
+
+test "the front is always that of a log of every score" (plan: Plan, aims: Aims, seed: Int) {
+  var optimiser = start_with_aims(plan, aims), rng = random.new(seed), log = Members()
+  for _ in 0..4 {
+    var entries = optimiser.pending()
+    rng.shuffle(edit entries)
+    for entry in entries {
+      Entry { id, island, candidate, violation } = entry
+      outcome = score_of(entry, plan.seed)
+      answer(edit optimiser, id, outcome)
+      if outcome is some(score) { log.push(Scored { id, island, candidate, violation, score }) }
+      expected = without_repeats(undominated(log.sorted_by(scored => scored.id), aims), aims)
+      expect optimiser.front() == expected and optimiser.best() == expected.first()
+    }
+
+    optimiser.advance()
   }
 }
 
@@ -260,13 +397,14 @@ fn Desk.accepted_count(self) -> Int { @accepted }
 test "three workers race to score the same batch, and each candidate counts once" {
   island = IslandPlan { starters: [3, 30, 60], size: 3, children: 3, elites: 1 }
   plan = Plan { islands: [island, island], pattern: :ring, interval: 1, migrants: 1, seed: 5 }
-  var alone = start(plan, genetic.lower_is_better)
+  kind = each(Kind.consistent, Kind.objectives)
+  var alone = start_as(plan, kind)
   entries = alone.pending()
   for entry in entries { answer(edit alone, entry.id, score_of(entry, plan.seed)) }
   alone.advance()
 
   simulate(only: [], () => {
-    with Scores = Desk { optimiser: start(plan, genetic.lower_is_better) } {
+    with Scores = Desk { optimiser: start_as(plan, kind) } {
       tasks.each_index(3, _ => {
         _ = tasks.map(entries, entry => {
           _ = tasks.yield_now()
