@@ -56,3 +56,33 @@ test "memory follows the population, however many routes and migrants there are"
   pattern: Pattern = each(:ring, :random, :all_to_all, :routes(some_routes(share, seed)))
   expect exchange_within_memory(size, pattern, migrants) == 100 * size
 }
+
+fn part(score: (Int, Int), at: Int) -> F64 {
+  F64(if at == 0 { score.0 } else { score.1 })
+}
+
+// Each generation is better than the last, the same or worse, by `step`. In all, its candidates
+// take 20 times the memory that's allowed.
+test "dominated and equalled candidates of past generations aren't kept" {
+  step = each(-1, 0, 1)
+  front_size = tasks.isolated(limits: tasks.Limits { memory: 400_000 }, () => {
+    starters = List.filled(10, List.filled(4_000, u8(1)))
+    var optimiser = Optimiser<Weights, (Int, Int)>.with_objectives(
+      [Island { starters, operator: :sequence([]) }],
+      [:lower(part(_, 0)), :lower(part(_, 1))],
+      1,
+    )
+
+    for generation in 0..200 {
+      for at, entry in optimiser.pending() {
+        optimiser.score(entry.id, (at, step * generation - at))
+      }
+
+      optimiser.advance()
+    }
+
+    optimiser.front().size
+  })
+
+  expect front_size == 10
+}
