@@ -1,21 +1,39 @@
 // Sorts points into layers: those that none dominates, those that only they dominate, and so on.
 
-import ./point { Point, dominates, sort_points }
+import ./point {
+  Point, are_alike, are_among, are_in_order, beats, covers, dominates, is_before, is_in,
+  order_is_total, sort_points,
+}
 import ./spread { spread_out }
-import ./staircase { Staircase, Step }
+import ./staircase { Staircase, Step, is_as_low }
 
 // Points of which none dominates another, so they all have the same violation. They're added in the
 // front's order, which settles the first objective, and `stairs` has the next two.
 type Layer { points: List<Point> = [], stairs: Staircase = Staircase.new() }
+  claim every member in @points { member.costs.size == @points[0].costs.size }
+  claim every pair: Step {
+    @stairs.reaches(pair) == any member in @points { is_as_low(step_of(member), pair) }
+  }
 
 // An objective that the run doesn't have is the same for every point.
 fn step_of(point: Point) -> Step {
   Step { x: point.costs.get(1) else 0.0, y: point.costs.get(2) else 0.0 }
 }
 
+fn Layer.fits(self, point: Point) -> Bool {
+  @points.is_empty() or @points[0].costs.size == point.costs.size
+}
+
 // Whether any point here dominates this one, which mustn't come before them in the front's order.
 fn Layer.dominates(self, point: Point) -> Bool {
+  require @fits(point)
+
+  claim if is_layer(@points) and can_follow(point, @points) {
+    result == is_dominated(point, @points)
+  }
+
   last = @points.last() else return false
+  proof if is_layer(@points) and can_follow(point, @points) { shortcuts_hold(@points, point) }
   if last.violation != point.violation { return true }
   if last.costs == point.costs or not @stairs.covers(step_of(point)) { return false }
 
@@ -23,6 +41,10 @@ fn Layer.dominates(self, point: Point) -> Bool {
 }
 
 fn Layer.add(edit self, take point: Point) {
+  require @fits(point)
+
+  claim identical(@points, old @points + [old point])
+
   @stairs.add(step_of(point))
   @points.push(point)
 }
@@ -30,11 +52,27 @@ fn Layer.add(edit self, take point: Point) {
 // Returns the points that no other dominates, in the front's order. Of equal points, it only has
 // the one that was listed first.
 pub fn front_of(take points: List<Point>) -> List<Point> {
+  require are_alike(points)
+
+  claim are_among(result, old points) and are_in_order(result)
+  claim every point in old points { is_covered(point, result) }
+  claim every kept in result { not is_dominated(kept, old points) }
+
   sort_points(edit points)
+  spec sorted = points
   var front = Layer {}
-  for point in take points {
+  for at, point in take points {
+    invariant is_layer(front.points) and are_among(front.points, sorted[..at])
+    invariant every done in sorted[..at] { is_covered(done, front.points) }
+
+    prove can_follow(point, front.points)
+    proof if not is_dominated(point, front.points) { layer_grows(front.points, point) }
     is_repeat = front.points.last() is some(last) and last.costs == point.costs
     if not is_repeat and not front.dominates(point) { front.add(point) }
+  }
+
+  prove every kept in front.points { not is_dominated(kept, sorted) } by {
+    is_out_of_reach(kept, front.points, sorted)
   }
 
   front.points
@@ -42,21 +80,212 @@ pub fn front_of(take points: List<Point>) -> List<Point> {
 
 // Returns the points in an island's order. Of equal points, the one that was listed first leads.
 pub fn in_layers(take points: List<Point>) -> List<Point> {
+  require are_alike(points)
+
+  claim result.size == old points.size and are_among(result, old points)
+  claim every point in old points { not is_before(point, result[0]) }
+  claim has_no_upset(result)
+
   sort_points(edit points)
+  spec sorted = points
+  layers = layers_of(points)
   var ranked = List<Point>()
-  for layer in layers_of(points) { ranked.append(spread_out(layer.points)) }
+  for depth, layer in layers {
+    invariant ranked.size == layers[..depth].sum(done => done.points.size)
+    invariant are_among(ranked, sorted) and has_no_upset(ranked)
+    invariant depth == 0 or (not ranked.is_empty() and identical(ranked[0], sorted[0]))
+    invariant every later in depth..layers.size {
+      every point in ranked { not is_dominated(point, layers[later].points) }
+    }
+
+    prove every later in depth..layers.size {
+      every point in layer.points { not is_dominated(point, layers[later].points) }
+    } by {
+      later_layer_is_no_threat(layers, depth, later)
+    }
+
+    ranked.append(spread_out(layer.points))
+  }
+
   ranked
 }
 
 // The points have to be in the front's order.
 fn layers_of(take points: List<Point>) -> List<Layer> {
+  require are_alike(points)
+
+  spec given = old points
+
+  claim result.sum(layer => layer.points.size) == given.size
+  claim every layer in result { are_among(layer.points, given) }
+  claim if are_in_order(given) { are_layers(result) }
+  claim if are_in_order(given) and not given.is_empty() { identical(result[0].points[0], given[0]) }
+
   var layers = List<Layer>()
-  for point in take points {
-    // If a layer dominates a point, so do all of the layers before it.
-    depth = layers.partition_point(layer => layer.dominates(point))
+  for at, point in take points {
+    invariant layers.sum(layer => layer.points.size) == at
+    invariant every layer in layers {
+      not layer.points.is_empty() and are_among(layer.points, given[..at])
+    }
+
+    invariant if are_in_order(given) { are_layers(layers) }
+    invariant if at > 0 {
+      not layers.is_empty() and identical(layers[0].points[0], given[0])
+    }
+
+    prove if are_in_order(given) {
+      every layer in layers { can_follow(point, layer.points) }
+    }
+
+    depth = depth_of(point, layers)
+    proof if are_in_order(given) and depth < layers.size {
+      layer_grows(layers[depth].points, point)
+    }
+
     if depth == layers.size { layers.push(Layer {}) }
     layers[depth].add(point)
   }
 
   layers
+}
+
+// Finds the first layer that doesn't dominate the point. The search can be binary because, if one
+// layer dominates it, so do all of those before.
+fn depth_of(point: Point, layers: [Layer]) -> Size {
+  spec is_orderly = are_layers(layers) and every layer in layers { can_follow(point, layer.points) }
+
+  claim result <= layers.size
+  claim if is_orderly {
+    (every earlier in 0..result { is_dominated(point, layers[earlier].points) })
+      and (result == layers.size or not is_dominated(point, layers[result].points))
+  }
+
+  var low = 0, high = layers.size
+  while low < high {
+    invariant if is_orderly and low > 0 { is_dominated(point, layers[low - 1].points) }
+    invariant if is_orderly and high < layers.size { not is_dominated(point, layers[high].points) }
+
+    middle = (low + high) / 2
+    if layers[middle].dominates(point) { low = middle + 1 } else { high = middle }
+  }
+
+  proof if is_orderly and low > 0 { earlier_layers_dominate(layers, low - 1, point) }
+  low
+}
+
+pub spec fn is_dominated(point: Point, points: [Point]) -> Bool {
+  any other in points { beats(other, point) }
+}
+
+pub spec fn is_covered(point: Point, points: [Point]) -> Bool {
+  any other in points { covers(other, point) }
+}
+
+// Whether no point ranks above one that dominates it.
+pub spec fn has_no_upset(ranked: [Point]) -> Bool {
+  every later in 0..ranked.size {
+    every earlier in 0..later { not beats(ranked[later], ranked[earlier]) }
+  }
+}
+
+spec fn is_layer(points: [Point]) -> Bool {
+  are_in_order(points) and every point in points { not is_dominated(point, points) }
+}
+
+// Whether each layer's points are dominated by every layer before it, and not by their own.
+spec fn are_layers(layers: [Layer]) -> Bool {
+  (every layer in layers { is_layer(layer.points) }) and every later in 0..layers.size {
+    every earlier in 0..later {
+      every point in layers[later].points { is_dominated(point, layers[earlier].points) }
+    }
+  }
+}
+
+spec fn can_follow(point: Point, points: [Point]) -> Bool {
+  every other in points {
+    other.costs.size == point.costs.size and not is_before(point, other)
+  }
+}
+
+proof fn covering_carries_over(a: Point, b: Point, c: Point) {
+  require covers(a, b) and covers(b, c)
+
+  claim covers(a, c) and if beats(a, b) or beats(b, c) { beats(a, c) }
+}
+
+// If a layer covers some points, none of them dominates any of the layer.
+proof fn is_out_of_reach(kept: Point, layer: [Point], points: [Point]) {
+  require not is_dominated(kept, layer) and every point in points { is_covered(point, layer) }
+
+  claim not is_dominated(kept, points)
+
+  prove every point in points { not beats(point, kept) } by {
+    if beats(point, kept) and layer.first_where(other => covers(other, point)) is some(other) {
+      covering_carries_over(other, point, kept)
+    }
+  }
+}
+
+proof fn later_layer_is_no_threat(layers: [Layer], depth: Int, later: Int) {
+  require are_layers(layers) and 0 <= depth <= later < layers.size
+
+  claim every point in layers[depth].points { not is_dominated(point, layers[later].points) }
+
+  if depth < later {
+    prove every point in layers[depth].points { not is_dominated(point, layers[later].points) } by {
+      is_out_of_reach(point, layers[depth].points, layers[later].points)
+    }
+  }
+}
+
+proof fn earlier_layers_dominate(layers: [Layer], depth: Int, point: Point) {
+  require are_layers(layers)
+    and 0 <= depth < layers.size
+    and is_dominated(point, layers[depth].points)
+
+  claim every earlier in 0..depth { is_dominated(point, layers[earlier].points) }
+
+  prove every earlier in 0..depth { is_dominated(point, layers[earlier].points) } by {
+    if not is_dominated(point, layers[earlier].points) {
+      is_out_of_reach(point, layers[earlier].points, layers[depth].points)
+    }
+  }
+}
+
+proof fn layer_grows(points: [Point], point: Point) {
+  require is_layer(points) and can_follow(point, points) and not is_dominated(point, points)
+
+  claim is_layer(points + [point])
+
+  prove every other in points { not beats(point, other) } by { order_is_total(point, other) }
+}
+
+// Why `Layer.dominates` needn't look at every point.
+proof fn shortcuts_hold(points: [Point], point: Point) {
+  require not points.is_empty() and is_layer(points) and can_follow(point, points)
+
+  spec last = points[points.size - 1]
+
+  claim if last.violation != point.violation { beats(last, point) }
+  claim if last.violation == point.violation and last.costs == point.costs {
+    not is_dominated(point, points)
+  }
+
+  claim if last.violation == point.violation and last.costs != point.costs {
+    every other in points {
+      (not beats(other, point) or is_as_low(step_of(other), step_of(point)))
+        and (point.costs.size > 3
+          or not is_as_low(step_of(other), step_of(point))
+          or beats(other, point))
+    }
+  }
+
+  prove every other in points { other.violation == last.violation }
+  prove if last.violation == point.violation and last.costs != point.costs {
+    every other in points { not covers(point, other) }
+  } by {
+    order_is_total(last, point)
+    prove every other in points { is_before(other, point) }
+    prove every other in points { not covers(point, other) } by { order_is_total(point, other) }
+  }
 }

@@ -10,6 +10,8 @@ pub data Point { at: Size, violation: Violation, costs: List<Cost> }
 pub fn dominates(a: Point, b: Point) -> Bool {
   require a.costs.size == b.costs.size
 
+  claim result == beats(a, b)
+
   if a.violation != b.violation { return a.violation < b.violation }
 
   for objective, cost in a.costs {
@@ -23,6 +25,8 @@ pub fn dominates(a: Point, b: Point) -> Bool {
 fn precedes(a: Point, b: Point) -> Bool {
   require a.costs.size == b.costs.size
 
+  claim result == is_before(a, b)
+
   if a.violation != b.violation { return a.violation < b.violation }
 
   for objective, cost in a.costs {
@@ -33,4 +37,82 @@ fn precedes(a: Point, b: Point) -> Bool {
 }
 
 // Puts points in the front's order, and leaves equal ones in the order that they had.
-pub fn sort_points(edit points: List<Point>) { points.sort_with(precedes) }
+pub fn sort_points(edit points: List<Point>) {
+  require are_alike(points)
+
+  claim points.size == old points.size and are_alike(points) and are_in_order(points)
+  claim are_among(points, old points) and are_among(old points, points)
+
+  prove every a in points {
+    every b in points {
+      every c in points {
+        not (is_before(a, b) and is_before(b, a))
+          and (not is_before(a, c) or is_before(a, b) or is_before(b, c))
+      }
+    }
+  }
+
+  points.sort_with(precedes)
+}
+
+// Whether the points all have the same number of costs.
+pub fn are_alike(points: [Point]) -> Bool {
+  points.all(point => point.costs.size == points[0].costs.size)
+}
+
+// Whether `a` dominates or equals `b`.
+pub spec fn covers(a: Point, b: Point) -> Bool {
+  a.violation < b.violation
+    or (a.violation == b.violation
+      and a.costs.size == b.costs.size
+      and every at in 0..a.costs.size { a.costs[at] <= b.costs[at] })
+}
+
+pub spec fn beats(a: Point, b: Point) -> Bool { covers(a, b) and not covers(b, a) }
+
+pub spec fn is_before(a: Point, b: Point) -> Bool {
+  a.violation < b.violation
+    or (a.violation == b.violation and any at in 0..min(a.costs.size, b.costs.size) {
+      a.costs[at] < b.costs[at] and every earlier in 0..at { a.costs[earlier] == b.costs[earlier] }
+    })
+}
+
+pub spec fn are_in_order(points: [Point]) -> Bool {
+  every later in 0..points.size {
+    every earlier in 0..later { not is_before(points[later], points[earlier]) }
+  }
+}
+
+pub spec fn is_in(point: Point, points: [Point]) -> Bool {
+  any other in points { identical(other, point) }
+}
+
+pub spec fn are_among(few: [Point], points: [Point]) -> Bool {
+  every point in few { is_in(point, points) }
+}
+
+pub proof fn order_is_total(a: Point, b: Point) {
+  require a.costs.size == b.costs.size
+
+  claim is_before(a, b) or is_before(b, a) or (a.violation == b.violation and a.costs == b.costs)
+  claim not (is_before(a, b) and is_before(b, a))
+  claim if covers(a, b) { not is_before(b, a) }
+  claim if beats(a, b) { is_before(a, b) }
+
+  spec first = range_list(0, a.costs.size).find_where(at => a.costs[at] != b.costs[at])
+  if first is some(at) {
+    prove a.costs[at] != b.costs[at]
+      and every earlier in 0..at { a.costs[earlier] == b.costs[earlier] }
+  } else {
+    prove every at in 0..a.costs.size { a.costs[at] == b.costs[at] }
+  }
+}
+
+pub proof fn order_is_consistent(a: Point, b: Point, c: Point) {
+  require a.costs.size == b.costs.size and b.costs.size == c.costs.size
+
+  about is_before(a, c), is_before(a, b)
+  claim not is_before(a, c) or is_before(a, b) or is_before(b, c)
+
+  order_is_total(a, b)
+}

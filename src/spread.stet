@@ -1,6 +1,6 @@
 // Orders one layer of an island, so that those who survive and breed are spread along it.
 
-import ./point { Point }
+import ./point { Point, are_alike, are_among }
 
 // `best_in` is the first objective that the point is the best in, or their number if there's none.
 data Place { is_repeat: Bool, best_in: Size, room: F64 }
@@ -9,6 +9,11 @@ fn Place.key(self) -> (Bool, Int, F64) { (@is_repeat, @best_in, -@room) }
 
 // The layer has to be in the front's order, which settles every tie.
 pub fn spread_out(layer: [Point]) -> List<Point> {
+  require are_alike(layer)
+
+  claim result.size == layer.size and are_among(result, layer)
+  claim layer.is_empty() or identical(result[0], layer[0])
+
   first = layer.first() else return []
   places = places_in(layer, first.costs.size)
 
@@ -19,6 +24,10 @@ pub fn spread_out(layer: [Point]) -> List<Point> {
 }
 
 fn places_in(layer: [Point], objective_count: Size) -> List<Place> {
+  require layer.all(point => point.costs.size == objective_count)
+
+  claim result.size == layer.size
+
   var places = List<Place>(), distinct = List<Size>()
   for at, point in layer {
     is_repeat = at > 0 and point.costs == layer[at - 1].costs
