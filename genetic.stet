@@ -83,8 +83,12 @@ pub type Optimiser<C: Owned + Copy, S: Owned + Copy + Equal> {
   // Their front, if the run has objectives.
   earlier_front: Front<C, S>,
 }
-  claim if @earlier_best is some(best) { ranking.is_rankable(best.score) }
-  claim migrations.have_rankable_members(@populations)
+  claim if @earlier_best is some(best) { goals.is_rankable(best.score, @goal) }
+  claim every kept in @earlier_front { goals.is_rankable(kept.score, @goal) }
+  claim @batch.has_rankable_scores(@goal)
+
+  // No member has a NaN, or ranks above one that dominates it.
+  claim migrations.have_sound_members(@populations, @goal)
 
   // These keep `advance` from panicking. An island with no candidate might have nobody to breed.
   claim not @populations.is_empty() and @batch.covers_islands(@populations.size)
@@ -126,6 +130,10 @@ pub fn Optimiser.with_objectives(
     result.is_start_of(islands, :objectives(old objectives), old constraints, old migration)
   }
 
+  // So whatever is claimed for a consistent comparison holds for the front's order too.
+  claim if succeeds { result.has_consistent_order() }
+
+  proof ranking.objectives_are_consistent(Goal<S>.objectives(objectives))
   if objectives.is_empty() { fail NoObjectives {} }
   set_up(islands, :objectives(objectives), seed, constraints, migration)
 }
@@ -191,7 +199,7 @@ pub fn Optimiser.pending(self) -> List<Entry<C>> {
 pub fn Optimiser.waiting(self) -> Size { @batch.waiting }
 
 pub fn Optimiser.score(edit self, id: Id, take score: S) fails Refusal {
-  claim succeeds == ((old self).is_pending(id) and old score == old score)
+  claim succeeds == ((old self).is_pending(id) and goals.is_rankable(old score, @goal))
   claim if fails { identical(self, old self) }
   claim if succeeds { @is_answered_since(old self, id) }
   claim @keeps_scores_of(old self)
@@ -270,6 +278,18 @@ pub fn Optimiser.best(self) -> Scored<C, S>? {
 // the first objective, then by the second, and so on. Of those that are equal in every objective,
 // it only has the lowest id. In a run with a comparison, it's the best alone.
 pub fn Optimiser.front(self) -> List<Scored<C, S>> {
+  claim every kept in result { @remembers(kept) }
+  claim if @goal is :comparison(_) { result.size <= 1 and identical(result.first(), @best()) }
+
+  claim if @goal is :objectives(objectives) {
+    every rival: Scored<C, S> {
+      if @has_weighed(rival) {
+        (any kept in result { ranking.covers(kept, rival, objectives) })
+          and every kept in result { not ranking.dominates(rival, kept, objectives) }
+      }
+    }
+  }
+
   match @goal {
     :comparison(_) => if @best() is some(best) { [best] } else { [] }
     :objectives(objectives) => @batch.front(@earlier_front, objectives).map(shared => shared.value)
@@ -281,6 +301,7 @@ pub fn Optimiser.members(self, island: Size) -> [Scored<C, S>] {
   require island < @island_count()
 
   claim identical(result, @populations[island].members[..])
+  claim if @goal is :objectives(objectives) { ranking.respects_dominance(result, objectives) }
 
   @populations[island].members
 }
@@ -294,8 +315,9 @@ pub fn Optimiser.advance(edit self) fails Waiting uses nothing {
   claim @island_count() == (old self).island_count()
   claim identical(@constraints, old @constraints) and identical(@migration, old @migration)
   claim @forgets_nothing_since(old self)
+  claim every scored: Scored<C, S> { not (old self).has_weighed(scored) or @has_weighed(scored) }
   claim @invents_nothing_since(old self)
-  claim identical(@best(), (old self).best())
+  claim if @best() returns best and (old self).best() returns earlier { identical(best, earlier) }
 
   claim if succeeds { @waiting() > 0 }
   claim if succeeds {
@@ -323,7 +345,7 @@ pub fn Optimiser.advance(edit self) fails Waiting uses nothing {
 
   // Whether or not they move, an island's best is as good as it was, and as each of its children.
   claim if succeeds and @has_consistent_order() {
-    every at in 0..@island_count() { @is_island_as_good_as(old self, at) }
+    every at in 0..@island_count() { (old self).is_matched_by(@populations[at], at) }
   }
 
   // So a late score can't be taken for that of a new candidate.
@@ -342,9 +364,23 @@ pub fn Optimiser.advance(edit self) fails Waiting uses nothing {
   ended = replace(edit @batch, Batch<C, S>.new(first_id))
   var results = ended.into_results(@populations.size)
 
+  prove every own in results { ranking.are_rankable(own.scored, @goal) }
   admit_children(edit @populations, edit results, @goal)
+  prove migrations.have_sound_members(@populations, @goal)
+  spec admitted = @populations
+  prove every at in 0..admitted.size {
+    if ranking.is_consistent(@goal) { (old self).is_matched_by(admitted[at], at) }
+  }
+
   if @generation % @migration.interval == 0 {
     migrations.migrate(@migration, edit @populations, @goal, edit @migration_rng)
+  }
+
+  prove migrations.have_sound_members(@populations, @goal)
+  prove every at in 0..admitted.size {
+    if ranking.is_consistent(@goal) { (old self).is_matched_by(@populations[at], at) }
+  } by {
+    island.lead_carries_over(@populations[at], admitted[at], @goal)
   }
 
   @batch = breed_batch(first_id, edit @populations, results, @constraints)
@@ -390,6 +426,7 @@ pub spec fn Optimiser.hands_out(self, entry: Entry<C>) -> Bool { @batch.has_wait
 pub spec fn Optimiser.remembers(self, scored: Scored<C, S>) -> Bool {
   @batch.has_scored(scored)
     or (@earlier_best is some(best) and identical(best, scored))
+    or tradeoffs.is_on(scored, @earlier_front)
     or any population in @populations { ranking.is_among(scored, population.members) }
 }
 
@@ -407,7 +444,12 @@ spec fn Optimiser.is_answered_since(self, before: Optimiser<C, S>, id: Id) -> Bo
     and every entry: Entry<C> { not @hands_out(entry) or before.hands_out(entry) }
 }
 
-pub spec fn Optimiser.prefers(self, a: S, b: S) -> Bool { @goal.prefers(a, b) }
+// A run with a comparison has none.
+pub spec fn Optimiser.objectives(self) -> [Objective<S>] {
+  if @goal is :objectives(objectives) { objectives } else { [] }
+}
+
+pub spec fn Optimiser.prefers(self, a: S, b: S) -> Bool { @goal.puts_first(a, b) }
 
 // What `new` asks of a comparison.
 pub spec fn Optimiser.has_consistent_order(self) -> Bool { ranking.is_consistent(@goal) }
@@ -419,8 +461,16 @@ pub spec fn Optimiser.has_transitive_order(self) -> Bool { ranking.is_transitive
 // Whether `best` takes account of this candidate, because it's either in the current batch or no
 // better than the best of the earlier ones.
 pub spec fn Optimiser.has_counted(self, scored: Scored<C, S>) -> Bool {
-  ranking.is_rankable(scored.score)
+  goals.is_rankable(scored.score, @goal)
     and (@batch.has_scored(scored) or ranking.is_as_good(@earlier_best, scored, @goal))
+}
+
+// Whether `front` takes account of this candidate, because it's either in the current batch, or
+// dominated or equalled by one on the front of the earlier ones.
+pub spec fn Optimiser.has_weighed(self, scored: Scored<C, S>) -> Bool {
+  :objectives(objectives) = @goal else return false
+  goals.has_values(scored.score, objectives)
+    and (@batch.has_scored(scored) or tradeoffs.is_covered(scored, @earlier_front, objectives))
 }
 
 // Whether this is a member of the island, or was born there and has been scored in this generation.
@@ -437,11 +487,12 @@ spec fn Optimiser.can_reach(self, to: Int, scored: Scored<C, S>) -> Bool {
   }
 }
 
-spec fn Optimiser.is_island_as_good_as(self, before: Optimiser<C, S>, at: Int) -> Bool {
-  population = @populations[at]
-  ranking.is_best_first(population.members, @goal)
-    and population.is_led_as_well_as(before.populations[at], @goal)
-    and every slot in before.batch.slots {
+// Whether the population is in order, and its first is as good as the first of the island `at`, and
+// as each child that's been scored there.
+spec fn Optimiser.is_matched_by(self, population: Population<C, S>, at: Int) -> Bool {
+  ranking.follows_comparison(population.members, @goal)
+    and population.is_led_as_well_as(@populations[at], @goal)
+    and every slot in @batch.slots {
       if slot is :scored(child) and child.island == at {
         ranking.is_as_good(population.members.first(), child, @goal)
       }

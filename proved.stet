@@ -1,8 +1,10 @@
 // Laws about several calls. This file is only here for its proofs, and users can't import it.
 
-import ./genetic { Constraint, Entry, Id, Operator, Optimiser, Rng, Scored, Selection }
+import ./genetic { Constraint, Entry, Id, Objective, Operator, Optimiser, Rng, Scored, Selection }
 import ./src/choices
 import ./src/constraint { enforce, is_met }
+import ./src/goal { has_values }
+import ./src/ranking { covers, dominates }
 import ./src/selection
 
 // A score, or none for a failure.
@@ -39,6 +41,14 @@ pub type Step = answer(Answer) | advance
 // `score_pending` scores each candidate by the table, and marks failed those that it lacks.
 pub type Call = step(Step) | score_pending(Map<Text, Int>)
 
+fn make(edit optimiser: Optimiser<Text, Int>, call: Call) {
+  match call {
+    :step(:answer(answer)) => _ = give(edit optimiser, answer)
+    :step(:advance) => optimiser.advance() catch _ { return }
+    :score_pending(scores) => optimiser.score_pending(text => scores.get(text)) catch _ { return }
+  }
+}
+
 // Once a candidate is scored, there's a best that's at least as good, whatever happens next.
 pub fn best_is_never_lost(
   edit optimiser: Optimiser<Text, Int>,
@@ -51,12 +61,14 @@ pub fn best_is_never_lost(
   spec start = old optimiser
   spec own_violation = start.pending()[at].violation
 
-  claim succeeds
-  claim optimiser.best() is some(best)
-    and best.violation <= own_violation
-    and (best.violation < own_violation
-      or start.prefers(best.score, score)
-      or not start.prefers(score, best.score))
+  claim succeeds == has_values(score, start.objectives())
+  claim if succeeds {
+    optimiser.best() is some(best)
+      and best.violation <= own_violation
+      and (best.violation < own_violation
+        or start.prefers(best.score, score)
+        or not start.prefers(score, best.score))
+  }
 
   entries = optimiser.pending()
   Entry { id, island, candidate, violation } = entries[at]
@@ -65,21 +77,47 @@ pub fn best_is_never_lost(
   for call in calls {
     invariant optimiser.has_counted(scored) and optimiser.has_transitive_order()
 
-    match call {
-      :step(:answer(answer)) => _ = give(edit optimiser, answer)
-      :step(:advance) => optimiser.advance() catch _ { continue }
-      :score_pending(scores) => optimiser.score_pending(text => scores.get(text)) catch _ {
-        continue
-      }
-    }
+    make(edit optimiser, call)
   }
 }
 
-// Whatever happens to a new optimiser, its best and its members are candidates that `pending`
-// handed out, each with the score that was accepted for it.
+// Once a candidate's score is accepted, it's dominated or equalled by one on the front, and it
+// dominates none of the front, whatever happens next.
+pub fn no_trade_off_is_lost(
+  edit optimiser: Optimiser<Text, Int>,
+  at: Size,
+  score: Int,
+  calls: [Call],
+) -> Scored<Text, Int> {
+  proved require not optimiser.objectives().is_empty() and at < optimiser.waiting()
+
+  spec objectives = (old optimiser).objectives()
+
+  claim succeeds == has_values(score, objectives)
+  claim if succeeds and optimiser.front() returns front {
+    (any kept in front { covers(kept, result, objectives) })
+      and every kept in front { not dominates(result, kept, objectives) }
+  }
+
+  entries = optimiser.pending()
+  Entry { id, island, candidate, violation } = entries[at]
+  optimiser.score(id, score)
+  scored = Scored { id, island, candidate, violation, score }
+  for call in calls {
+    invariant optimiser.has_weighed(scored) and identical(optimiser.objectives(), objectives)
+
+    make(edit optimiser, call)
+  }
+
+  scored
+}
+
+// Whatever happens to a new optimiser, its best, its front and its members are candidates that
+// `pending` handed out, each with the score that was accepted for it.
 pub fn nothing_is_made_up(
   islands: [genetic.Island<Text>],
   wins: Set<(u8, u8)>,
+  take objectives: List<Objective<Int>>,
   seed: i128,
   take constraints: List<Constraint<Text>>,
   take migration: genetic.Migration,
@@ -87,12 +125,21 @@ pub fn nothing_is_made_up(
 ) -> (Optimiser<Text, Int>, List<Scored<Text, Int>>) {
   claim if succeeds and result.0.best() is some(best) { result.1.has(best) }
   claim if succeeds {
+    every kept in result.0.front() { result.1.has(kept) }
+  }
+
+  claim if succeeds {
     every at in 0..result.0.island_count() {
       every member in result.0.members(at) { result.1.has(member) }
     }
   }
 
-  var optimiser = with_any_order(islands, wins, seed, constraints, migration)
+  var optimiser = if objectives.is_empty() {
+    with_any_order(islands, wins, seed, constraints, migration)
+  } else {
+    Optimiser<Text, Int>.with_objectives(islands, objectives, seed, constraints, migration)
+  }
+
   var log = List<Scored<Text, Int>>()
   for step in steps {
     invariant every scored: Scored<Text, Int> {
@@ -142,6 +189,14 @@ pub fn can_always_advance(edit optimiser: Optimiser<Text, Int>) {
   ]
 
   optimiser.advance()
+}
+
+// The front can be asked for at any time.
+pub fn front_is_always_there(optimiser: Optimiser<Text, Int>) -> List<Scored<Text, Int>> {
+  claim never panics
+  claim terminates
+
+  optimiser.front()
 }
 
 // A proof covers the comparisons that the package stores, so this stores both of the stock ones.
@@ -206,16 +261,19 @@ fn cross(edit text: Text, mate: Text, edit rng: Rng, options: Map<Text, List<Tex
 }
 
 fn listed_amount(text: Text, amounts: Map<Text, F64>) -> F64 { amounts.get(text) else 0.0 }
+fn listed_value(score: Int, values: Map<Int, F64>) -> F64 { values.get(score) else 0.0 }
 fn listed_rank(count: Int, edit _rng: Rng, ranks: Map<Int, Int>) -> Int { ranks.get(count) else 0 }
 
 pub fn any_pieces(
   options: Map<Text, List<Text>>,
   amounts: Map<Text, F64>,
   ranks: Map<Int, Int>,
-) -> (List<Operator<Text>>, List<Constraint<Text>>, Selection) {
+  values: Map<Int, F64>,
+) -> (List<Operator<Text>>, List<Constraint<Text>>, Selection, List<Objective<Int>>) {
   (
     [:mutation(rewrite(_, _, options)), :crossover(cross(_, _, _, options))],
     [:repair(rewrite(_, _, options)), :measure(listed_amount(_, amounts))],
     :custom(listed_rank(_, _, ranks)),
+    [:lower(listed_value(_, values)), :higher(listed_value(_, values))],
   )
 }

@@ -5,11 +5,9 @@
 
 import random { Rng }
 import ./constraint { Constraint, enforce, is_enforced }
-import ./goal { Goal, Objective }
-import ./ranking {
-  Id, Scored, Violation, is_among, is_as_good, is_rankable, is_transitive, outranks,
-}
-import ./tradeoffs { Front, undominated }
+import ./goal { Goal, Objective, is_rankable }
+import ./ranking { Id, Scored, Violation, is_among, is_as_good, is_transitive, outranks }
+import ./tradeoffs { Front, is_covered, is_on, undominated }
 
 // A candidate that's handed out to be scored.
 pub data Entry<C: Owned> { id: Id, island: Size, candidate: C, violation: Violation }
@@ -44,9 +42,6 @@ pub type Batch<C: Owned, S: Owned + Equal> {
   claim @waiting == @slots.count(slot => slot is :waiting(_))
   claim every at, slot in @slots {
     if slot is :waiting(entry) { entry.id == @first_id + at }
-  }
-  claim every slot in @slots {
-    if slot is :scored(scored) { is_rankable(scored.score) }
   }
 
 pub fn Batch.new(first_id: Size) -> Batch<C, S> { Batch { first_id, slots: [], waiting: 0 } }
@@ -130,11 +125,14 @@ pub fn Batch.best<C: Owned + Copy, S: Owned + Copy + Equal>(
 ) -> Scored<C, S>? {
   claim if @is_untouched() { identical(result, earlier) }
   claim identical(result, earlier) or (result is some(found) and @has_scored(found))
-  spec is_orderly = is_transitive(goal) and if earlier is some(scored) { is_rankable(scored.score) }
+  spec is_orderly = is_transitive(goal)
+    and @has_rankable_scores(goal)
+    and if earlier is some(scored) { is_rankable(scored.score, goal) }
 
   claim if is_orderly {
     every rival: Scored<C, S> {
-      if is_rankable(rival.score) and (is_as_good(earlier, rival, goal) or @has_scored(rival)) {
+      if is_rankable(rival.score, goal)
+          and (is_as_good(earlier, rival, goal) or @has_scored(rival)) {
         is_as_good(result, rival, goal)
       }
     }
@@ -144,7 +142,7 @@ pub fn Batch.best<C: Owned + Copy, S: Owned + Copy + Equal>(
   for at, slot in @slots {
     invariant if is_orderly {
       every rival: Scored<C, S> {
-        if is_rankable(rival.score)
+        if is_rankable(rival.score, goal)
             and (is_as_good(earlier, rival, goal) or holds(@slots[..at], rival)) {
           is_as_good(best, rival, goal)
         }
@@ -152,7 +150,10 @@ pub fn Batch.best<C: Owned + Copy, S: Owned + Copy + Equal>(
     }
 
     :scored(scored) = slot else continue
-    if best is some(leader) and not outranks(scored, leader, goal) { continue }
+    if best is some(leader) and not outranks(scored, leader, (a, b) => goal.prefers(a, b)) {
+      continue
+    }
+
     best = scored
   }
 
@@ -161,13 +162,25 @@ pub fn Batch.best<C: Owned + Copy, S: Owned + Copy + Equal>(
 
 // Returns the front of `earlier` and this batch's scored candidates. As in `best`, a tie goes to
 // the one that was handed out first.
-pub fn Batch.front<C: Owned + Copy, S: Owned + Copy + Equal>(
+pub inline fn Batch.front<C: Owned + Copy, S: Owned + Copy + Equal>(
   self,
   earlier: Front<C, S>,
   objectives: [Objective<S>],
 ) -> Front<C, S> {
+  claim every kept in result { is_on(kept.value, earlier) or @has_scored(kept.value) }
+  claim every scored: Scored<C, S> {
+    if is_on(scored, earlier) or @has_scored(scored) {
+      is_covered(scored, result, objectives)
+        and every kept in result { not ranking.dominates(scored, kept.value, objectives) }
+    }
+  }
+
   var group = copy earlier
-  for slot in @slots {
+  for at, slot in @slots {
+    invariant every scored: Scored<C, S> {
+      is_on(scored, group) == (is_on(scored, earlier) or holds(@slots[..at], scored))
+    }
+
     if slot is :scored(scored) { group.push(Frozen.of(scored)) }
   }
 
@@ -244,6 +257,12 @@ pub spec fn Batch.count_from(self, island: Int) -> Int {
 pub spec fn Batch.covers_islands(self, island_count: Int) -> Bool {
   (every slot in @slots { island_of(slot) < island_count })
     and every at in 0..island_count { @count_from(at) > 0 }
+}
+
+pub spec fn Batch.has_rankable_scores(self, goal: Goal<S>) -> Bool {
+  every slot in @slots {
+    if slot is :scored(scored) { is_rankable(scored.score, goal) }
+  }
 }
 
 pub spec fn Batch.is_untouched(self) -> Bool {

@@ -19,6 +19,8 @@ pub type Goal<S: Owned> =
 // Whether score `a` is better than score `b`. With objectives this is the front's order, in which
 // the first that tells them apart decides.
 pub fn Goal.prefers(self, a: S, b: S) -> Bool {
+  claim result == @puts_first(a, b)
+
   match self {
     :comparison(is_better) => is_better(a, b)
     :objectives(objectives) => is_ahead(objectives, a, b)
@@ -26,8 +28,14 @@ pub fn Goal.prefers(self, a: S, b: S) -> Bool {
 }
 
 fn is_ahead<S: Owned>(objectives: [Objective<S>], a: S, b: S) -> Bool {
-  for objective in objectives {
+  claim result == leads_on(objectives, a, b)
+
+  for at, objective in objectives {
+    invariant every earlier in 0..at { objectives[earlier].ties(a, b) }
+
     (cost, other_cost) = (objective.cost_of(a), objective.cost_of(b))
+    prove objective.ties(a, b) == (cost == other_cost)
+    prove objective.favours(a, b) == (cost < other_cost)
     if cost != other_cost { return cost < other_cost }
   }
 
@@ -36,8 +44,77 @@ fn is_ahead<S: Owned>(objectives: [Objective<S>], a: S, b: S) -> Bool {
 
 // Every comparison with a NaN is false, so once one was the best, nothing could ever beat it.
 pub fn Goal.can_rank<S: Owned + Equal>(self, score: S) -> Bool {
+  claim result == is_rankable(score, self)
+
   if score != score { return false }
 
   :objectives(objectives) = self else return true
+  can_value(score, objectives)
+}
+
+pub fn can_value<S: Owned>(score: S, objectives: [Objective<S>]) -> Bool {
+  claim result == has_values(score, objectives)
+
   objectives.all(objective => not objective.cost_of(score).is_nan())
+}
+
+// The definitions below don't use `cost_of`, so that a slip there would break the claims.
+
+pub spec fn Objective.value(self, score: S) -> F64 {
+  match self {
+    :lower(value_of) | :higher(value_of) => value_of(score)
+  }
+}
+
+pub spec fn Objective.favours(self, a: S, b: S) -> Bool {
+  if self is :lower(_) { @value(a) < @value(b) } else { @value(a) > @value(b) }
+}
+
+pub spec fn Objective.ties(self, a: S, b: S) -> Bool { @value(a) == @value(b) }
+
+// Whether the first objective that tells the scores apart favours `a`.
+pub spec fn leads_on<S: Owned>(objectives: [Objective<S>], a: S, b: S) -> Bool {
+  any at in 0..objectives.size {
+    objectives[at].favours(a, b) and every earlier in 0..at { objectives[earlier].ties(a, b) }
+  }
+}
+
+pub spec fn Goal.puts_first(self, a: S, b: S) -> Bool {
+  match self {
+    :comparison(is_better) => is_better(a, b)
+    :objectives(objectives) => leads_on(objectives, a, b)
+  }
+}
+
+pub spec fn has_values<S: Owned>(score: S, objectives: [Objective<S>]) -> Bool {
+  every objective in objectives { not objective.value(score).is_nan() }
+}
+
+// Whether a score holds no NaN, and no objective makes one of it. Any other is refused, so a
+// comparison is never asked about one.
+pub spec fn is_rankable<S: Owned + Equal>(score: S, goal: Goal<S>) -> Bool {
+  score == score and if goal is :objectives(objectives) { has_values(score, objectives) }
+}
+
+pub proof fn leading_is_consistent<S: Owned>(objectives: [Objective<S>], a: S, b: S, c: S) {
+  require has_values(a, objectives) and has_values(b, objectives)
+
+  claim not (leads_on(objectives, a, b) and leads_on(objectives, b, a))
+  claim if leads_on(objectives, a, c) { leads_on(objectives, a, b) or leads_on(objectives, b, c) }
+
+  one_leads_or_they_tie(objectives, a, b, objectives.size)
+}
+
+proof fn one_leads_or_they_tie<S: Owned>(objectives: [Objective<S>], a: S, b: S, count: Int) {
+  require has_values(a, objectives) and has_values(b, objectives) and 0 <= count <= objectives.size
+
+  claim leads_on(objectives, a, b)
+    or leads_on(objectives, b, a)
+    or every at in 0..count { objectives[at].ties(a, b) }
+
+  if count > 0 {
+    one_leads_or_they_tie(objectives, a, b, count - 1)
+    spec last = objectives[count - 1]
+    prove last.ties(a, b) or last.favours(a, b) or last.favours(b, a)
+  }
 }

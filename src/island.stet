@@ -1,11 +1,14 @@
 // One island's settings, and the population that lives on it.
 
 import random { Rng }
-import ./goal { Goal }
+import ./goal { Goal, is_rankable }
 import ./operator { Operator, breed }
-import ./ranking { Scored, are_rankable, is_among, is_as_good, is_best_first, is_consistent, rank }
+import ./ranking {
+  Scored, are_rankable, is_among, is_as_good, are_sound, follows_comparison, is_best_first,
+  is_consistent, outranks, respects_dominance,
+}
 import ./selection { Count, Selection }
-import ./tradeoffs { best_in_layers }
+import ./tradeoffs { are_valued, best_in_layers }
 
 pub data Island<C: Owned> {
   // The island's first batch.
@@ -36,6 +39,7 @@ pub type Population<C: Owned, S: Owned + Equal> {
   // The best comes first.
   pub readonly members: List<Scored<C, S>>,
 }
+  claim @members.size <= @size
 
 pub fn Population.new<C: Owned + Copy, S: Owned + Equal>(
   island: Island<C>,
@@ -80,16 +84,38 @@ pub fn Population.admit<C: Owned + Copy, S: Owned + Copy + Equal>(
 
   // Newcomers go first so that they win ties, which lets a population drift across a plateau.
   newcomers.append(replace(edit @members, []))
+  @members = best_of(newcomers, @size, goal)
+}
+
+// Ranks the group, and returns the first `count`. Of any that tie, the one listed first leads.
+fn best_of<C: Owned + Copy, S: Owned + Copy + Equal>(
+  take group: List<Scored<C, S>>,
+  count: Count,
+  goal: Goal<S>,
+) -> List<Scored<C, S>> {
+  require are_valued(group, goal)
+
+  spec given = old group
+
+  claim result.size == min(count, given.size)
+  claim every scored in result { is_among(scored, given) }
+  claim if goal is :objectives(objectives) { respects_dominance(result, objectives) }
+  claim if is_consistent(goal) and are_rankable(given, goal) { follows_comparison(result, goal) }
+  claim if is_consistent(goal) and are_rankable(given, goal) {
+    every scored in given { is_as_good(result.first(), scored, goal) }
+  }
+
   match goal {
-    :comparison(_) => {
-      rank(edit newcomers, goal)
-      newcomers.truncate(@size)
+    :comparison(is_better) => {
+      group.sort_with((a, b) => outranks(a, b, is_better))
+      prove if is_consistent(goal) and are_rankable(given, goal) { is_best_first(group, goal) }
+      group.truncate(count)
 
       // Otherwise every island would keep room for a migrant from every other.
-      newcomers.shrink_to_fit()
-      @members = newcomers
+      group.shrink_to_fit()
+      group
     }
-    :objectives(objectives) => @members = best_in_layers(newcomers, @size, objectives)
+    :objectives(objectives) => best_in_layers(group, count, objectives)
   }
 }
 
@@ -128,9 +154,28 @@ pub spec fn Population.has_admitted(
     and (every member in @members {
       is_among(member, before.members) or is_among(member, newcomers)
     })
-    and if is_consistent(goal) and are_rankable(before.members) and are_rankable(newcomers) {
-      is_best_first(@members, goal)
-        and @is_led_as_well_as(before, goal)
-        and every newcomer in newcomers { is_as_good(@members.first(), newcomer, goal) }
+    and if are_sound(before.members, goal) and are_rankable(newcomers, goal) {
+      are_sound(@members, goal)
+        and if is_consistent(goal) {
+          follows_comparison(@members, goal)
+            and @is_led_as_well_as(before, goal)
+            and every newcomer in newcomers { is_as_good(@members.first(), newcomer, goal) }
+        }
     }
+}
+
+// An island that's led as well as before is still led by one as good as any that its leader was.
+pub proof fn lead_carries_over<C: Owned, S: Owned + Equal>(
+  after: Population<C, S>,
+  before: Population<C, S>,
+  goal: Goal<S>,
+) {
+  require is_consistent(goal) and after.is_led_as_well_as(before, goal)
+  require are_rankable(after.members, goal) and are_rankable(before.members, goal)
+
+  claim every rival: Scored<C, S> {
+    if is_rankable(rival.score, goal) and is_as_good(before.members.first(), rival, goal) {
+      is_as_good(after.members.first(), rival, goal)
+    }
+  }
 }

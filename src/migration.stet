@@ -3,8 +3,11 @@
 import random { Rng }
 import ./goal { Goal }
 import ./island { Population }
-import ./ranking { Id, Scored, are_rankable, is_among, is_best_first, is_consistent }
+import ./ranking {
+  Id, Scored, are_rankable, are_sound, follows_comparison, is_among, is_consistent,
+}
 import ./selection { Count }
+import ./tradeoffs { are_valued }
 
 // The positions of the island that sends migrants and the one that receives them.
 pub type Route = (Size, Size)
@@ -78,6 +81,7 @@ pub fn migrate<C: Owned + Copy, S: Owned + Copy + Equal>(
   edit rng: Rng,
 ) {
   require unknown_island(migration.pattern, populations.size) is none
+  require populations.all(population => are_valued(population.members, goal))
 
   claim every at, population in populations {
     every member in population.members {
@@ -91,20 +95,41 @@ pub fn migrate<C: Owned + Copy, S: Owned + Copy + Equal>(
       and (before.members.is_empty() or not populations[at].members.is_empty())
   }
 
-  claim if is_consistent(goal) and have_rankable_members(old populations) {
+  claim if have_sound_members(old populations, goal) { have_sound_members(populations, goal) }
+  claim if is_consistent(goal) and have_sound_members(old populations, goal) {
     every at, population in populations {
-      is_best_first(population.members, goal)
+      follows_comparison(population.members, goal)
         and population.is_led_as_well_as((old populations)[at], goal)
     }
   }
 
   // All of the migrants leave before any arrive, so none travels two routes at once.
   leavers = populations.map(population => copy population.members.first_items(migration.migrants))
+  spec is_sound = have_sound_members(old populations, goal)
+  prove if is_sound {
+    every own in leavers { are_rankable(own, goal) }
+  }
+
   network = network_of(migration.pattern, populations.size, edit rng)
 
   // They're copied for one island at a time, since there may be far more routes than islands.
   for to, edit population in populations {
-    population.admit(arrivals(population.members, network.senders_to(to), leavers), goal)
+    invariant if is_sound {
+      every done in 0..to {
+        are_sound(populations[done].members, goal)
+          and if is_consistent(goal) {
+            follows_comparison(populations[done].members, goal)
+              and populations[done].is_led_as_well_as((old populations)[done], goal)
+          }
+      }
+    }
+
+    newcomers = arrivals(population.members, network.senders_to(to), leavers)
+    prove if is_sound {
+      are_sound(population.members, goal) and are_rankable(newcomers, goal)
+    }
+
+    population.admit(newcomers, goal)
   }
 }
 
@@ -138,10 +163,11 @@ pub spec fn stays_within(pattern: Pattern, island_count: Size) -> Bool {
   every route in routes { route.0 < island_count and route.1 < island_count }
 }
 
-pub spec fn have_rankable_members<C: Owned, S: Owned + Equal>(
+pub spec fn have_sound_members<C: Owned, S: Owned + Equal>(
   populations: [Population<C, S>],
+  goal: Goal<S>,
 ) -> Bool {
-  every population in populations { are_rankable(population.members) }
+  every population in populations { are_sound(population.members, goal) }
 }
 
 // Whether the pattern ever sends migrants this way.

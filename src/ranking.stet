@@ -1,6 +1,6 @@
 // Decides which of two scored candidates is the better one.
 
-import ./goal { Goal }
+import ./goal { Goal, Objective, is_rankable, leading_is_consistent }
 
 // Ids count up from 0 in the order that candidates are handed out, and are never used twice.
 pub type Id = Int
@@ -21,34 +21,23 @@ pub data Scored<C: Owned, S: Owned> {
 pub fn Scored.is_feasible(self) -> Bool { @violation == 0.0 }
 
 // Whether `a` ranks above `b`. The smaller violation wins, and only then the better score.
-pub fn outranks<C: Owned, S: Owned>(a: Scored<C, S>, b: Scored<C, S>, goal: Goal<S>) -> Bool {
+pub fn outranks<C: Owned, S: Owned>(
+  a: Scored<C, S>,
+  b: Scored<C, S>,
+  is_better: fn(S, S) -> Bool,
+) -> Bool {
   claim if a.is_feasible() and not b.is_feasible() { result }
   claim if b.is_feasible() and not a.is_feasible() { not result }
 
   if a.violation != b.violation { return a.violation < b.violation }
 
   // Asking both ways makes a comparison that's written with <= see ties as one with < does.
-  goal.prefers(a.score, b.score) and not goal.prefers(b.score, a.score)
+  is_better(a.score, b.score) and not is_better(b.score, a.score)
 }
-
-// Puts the best first, and leaves any that tie in the order that they had.
-pub fn rank<C: Owned, S: Owned + Equal>(edit group: List<Scored<C, S>>, goal: Goal<S>) {
-  claim group.size == old group.size
-  claim every scored in group { is_among(scored, old group) }
-  claim if is_consistent(goal) and are_rankable(old group) { is_best_first(group, goal) }
-  claim if is_consistent(goal) and are_rankable(old group) {
-    every scored in old group { is_as_good(group.first(), scored, goal) }
-  }
-
-  group.sort_with((a, b) => outranks(a, b, goal))
-}
-
-// Whether a score holds no NaN. Any other is refused, so a comparison is never asked about one.
-pub spec fn is_rankable<S: Owned + Equal>(score: S) -> Bool { score == score }
 
 // Two scores tie if neither beats the other.
 pub spec fn beats<S: Owned>(a: S, b: S, goal: Goal<S>) -> Bool {
-  goal.prefers(a, b) and not goal.prefers(b, a)
+  goal.puts_first(a, b) and not goal.puts_first(b, a)
 }
 
 // Whether wins carry over: if a beats b and b beats c, then a beats c. That's enough to keep a
@@ -57,7 +46,7 @@ pub spec fn is_transitive<S: Owned + Equal>(goal: Goal<S>) -> Bool {
   every a: S {
     every b: S {
       every c: S {
-        if is_rankable(a) and is_rankable(b) and is_rankable(c) {
+        if is_rankable(a, goal) and is_rankable(b, goal) and is_rankable(c, goal) {
           if beats(a, b, goal) and beats(b, c, goal) { beats(a, c, goal) }
         }
       }
@@ -73,7 +62,7 @@ pub spec fn is_consistent<S: Owned + Equal>(goal: Goal<S>) -> Bool {
   every a: S {
     every b: S {
       every c: S {
-        if is_rankable(a) and is_rankable(b) and is_rankable(c) {
+        if is_rankable(a, goal) and is_rankable(b, goal) and is_rankable(c, goal) {
           if beats(a, c, goal) { beats(a, b, goal) or beats(b, c, goal) }
         }
       }
@@ -103,10 +92,71 @@ pub spec fn is_best_first<C: Owned, S: Owned>(ranked: [Scored<C, S>], goal: Goal
   }
 }
 
-pub spec fn are_rankable<C: Owned, S: Owned + Equal>(group: [Scored<C, S>]) -> Bool {
-  every scored in group { is_rankable(scored.score) }
+pub spec fn are_rankable<C: Owned, S: Owned + Equal>(group: [Scored<C, S>], goal: Goal<S>) -> Bool {
+  every scored in group { is_rankable(scored.score, goal) }
 }
 
 pub spec fn is_among<C: Owned, S: Owned>(scored: Scored<C, S>, group: [Scored<C, S>]) -> Bool {
   any member in group { identical(member, scored) }
+}
+
+// Whether `a` dominates or equals `b`.
+pub spec fn covers<C: Owned, S: Owned>(
+  a: Scored<C, S>,
+  b: Scored<C, S>,
+  objectives: [Objective<S>],
+) -> Bool {
+  a.violation < b.violation
+    or (a.violation == b.violation
+      and every objective in objectives { not objective.favours(b.score, a.score) })
+}
+
+pub spec fn dominates<C: Owned, S: Owned>(
+  a: Scored<C, S>,
+  b: Scored<C, S>,
+  objectives: [Objective<S>],
+) -> Bool {
+  covers(a, b, objectives)
+    and (a.violation < b.violation
+      or any objective in objectives { objective.favours(a.score, b.score) })
+}
+
+// Whether none of these ranks above one that dominates it.
+pub spec fn respects_dominance<C: Owned, S: Owned>(
+  ranked: [Scored<C, S>],
+  objectives: [Objective<S>],
+) -> Bool {
+  every later in 0..ranked.size {
+    every earlier in 0..later { not dominates(ranked[later], ranked[earlier], objectives) }
+  }
+}
+
+// What's always true of an island's members.
+pub spec fn are_sound<C: Owned, S: Owned + Equal>(members: [Scored<C, S>], goal: Goal<S>) -> Bool {
+  are_rankable(members, goal)
+    and if goal is :objectives(objectives) { respects_dominance(members, objectives) }
+}
+
+// Whether the members are in order, if the goal is a comparison. Layers have an order of their own.
+pub spec fn follows_comparison<C: Owned, S: Owned>(members: [Scored<C, S>], goal: Goal<S>) -> Bool {
+  goal is :objectives(_) or is_best_first(members, goal)
+}
+
+pub proof fn objectives_are_consistent<S: Owned + Equal>(goal: Goal<S>) {
+  claim if goal is :objectives(_) { is_consistent(goal) }
+
+  if goal is :objectives(objectives) {
+    prove every a: S {
+      every b: S {
+        every c: S {
+          if is_rankable(a, goal) and is_rankable(b, goal) and is_rankable(c, goal) {
+            if beats(a, c, goal) { beats(a, b, goal) or beats(b, c, goal) }
+          }
+        }
+      }
+    } by {
+      leading_is_consistent(objectives, a, b, c)
+      leading_is_consistent(objectives, b, c, a)
+    }
+  }
 }

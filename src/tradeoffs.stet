@@ -1,17 +1,25 @@
-// Ranks scored candidates by objectives. The work is done on their points, so that each objective
-// is only asked once about a score.
+// Ranks scored candidates by objectives. The work is done on their points, so that objectives
+// aren't worked out again for every pair that's compared.
 
-import ./goal { Objective }
+import ./goal { Goal, Objective, can_value, leads_on }
 import ./layer { front_of, in_layers }
-import ./point { Point }
-import ./ranking { Scored }
+import ./point as geometry { Point }
+import ./ranking { Scored, covers, dominates, is_among, respects_dominance }
 import ./staircase { Cost }
 
-fn point_of<C: Owned, S: Owned>(
+// Whether each objective, if there are any, makes a number of each of these scores.
+pub fn are_valued<C: Owned, S: Owned>(group: [Scored<C, S>], goal: Goal<S>) -> Bool {
+  :objectives(objectives) = goal else return true
+  group.all(scored => can_value(scored.score, objectives))
+}
+
+inline fn point_of<C: Owned, S: Owned>(
   scored: Scored<C, S>,
   at: Size,
   objectives: [Objective<S>],
 ) -> Point {
+  claim result.at == at and stands_for(result, scored, objectives)
+
   costs = objectives.map(objective => Cost(objective.cost_of(scored.score)))
   Point { at, violation: scored.violation, costs }
 }
@@ -22,8 +30,43 @@ pub fn best_in_layers<C: Owned + Copy, S: Owned + Copy>(
   count: Size,
   objectives: [Objective<S>],
 ) -> List<Scored<C, S>> {
+  require group.all(scored => can_value(scored.score, objectives))
+
+  claim result.size == min(count, group.size)
+  claim every member in result { is_among(member, group) }
+  claim respects_dominance(result, objectives)
+  claim if count > 0 {
+    every scored in group { not is_ahead_of(scored, result[0], objectives) }
+  }
+
   points = List.filled_by(group.size, at => point_of(group[at], at, objectives))
-  in_layers(points).first_items(count).map(point => group[point.at])
+  spec all = points
+  ranked = in_layers(points)
+  prove every point in ranked {
+    point.at < group.size and stands_for(point, group[point.at], objectives)
+  }
+
+  prove every later in 0..ranked.size {
+    every earlier in 0..later {
+      not dominates(group[ranked[later].at], group[ranked[earlier].at], objectives)
+    }
+  } by {
+    points_compare_alike(
+      ranked[later],
+      ranked[earlier],
+      group[ranked[later].at],
+      group[ranked[earlier].at],
+      objectives,
+    )
+  }
+
+  prove every at in 0..group.size {
+    not is_ahead_of(group[at], group[ranked[0].at], objectives)
+  } by {
+    points_compare_alike(all[at], ranked[0], group[at], group[ranked[0].at], objectives)
+  }
+
+  ranked.first_items(count).map(point => group[point.at])
 }
 
 // A front may be far larger than a batch, so each generation's shares its candidates with the last.
@@ -35,6 +78,90 @@ pub fn undominated<C: Owned, S: Owned>(
   group: Front<C, S>,
   objectives: [Objective<S>],
 ) -> Front<C, S> {
+  require group.all(shared => can_value(shared.score, objectives))
+
+  claim every kept in result { is_on(kept.value, group) }
+  claim every shared in group { is_covered(shared.value, result, objectives) }
+  claim every shared in group {
+    every kept in result { not dominates(shared.value, kept.value, objectives) }
+  }
+
   points = List.filled_by(group.size, at => point_of(group[at].value, at, objectives))
-  front_of(points).map(point => group[point.at])
+  spec all = points
+  front = front_of(points)
+  prove every point in front {
+    point.at < group.size and stands_for(point, group[point.at].value, objectives)
+  }
+
+  prove every at in 0..group.size {
+    every kept in front {
+      not dominates(group[at].value, group[kept.at].value, objectives)
+        and (not geometry.covers(kept, all[at])
+          or covers(group[kept.at].value, group[at].value, objectives))
+    }
+  } by {
+    points_compare_alike(all[at], kept, group[at].value, group[kept.at].value, objectives)
+    points_compare_alike(kept, all[at], group[kept.at].value, group[at].value, objectives)
+  }
+
+  front.map(point => group[point.at])
+}
+
+pub spec fn is_on<C: Owned, S: Owned>(scored: Scored<C, S>, front: Front<C, S>) -> Bool {
+  any kept in front { identical(kept.value, scored) }
+}
+
+pub spec fn is_covered<C: Owned, S: Owned>(
+  scored: Scored<C, S>,
+  front: Front<C, S>,
+  objectives: [Objective<S>],
+) -> Bool {
+  any kept in front { covers(kept.value, scored, objectives) }
+}
+
+// Whether `a` comes before `b` in the front's order.
+pub spec fn is_ahead_of<C: Owned, S: Owned>(
+  a: Scored<C, S>,
+  b: Scored<C, S>,
+  objectives: [Objective<S>],
+) -> Bool {
+  a.violation < b.violation
+    or (a.violation == b.violation and leads_on(objectives, a.score, b.score))
+}
+
+spec fn stands_for<C: Owned, S: Owned>(
+  point: Point,
+  scored: Scored<C, S>,
+  objectives: [Objective<S>],
+) -> Bool {
+  point.violation == scored.violation
+    and point.costs.size == objectives.size
+    and every at in 0..objectives.size {
+      point.costs[at]
+        == if objectives[at] is :lower(_) {
+          objectives[at].value(scored.score)
+        } else {
+          -objectives[at].value(scored.score)
+        }
+    }
+}
+
+proof fn points_compare_alike<C: Owned, S: Owned>(
+  p: Point,
+  q: Point,
+  a: Scored<C, S>,
+  b: Scored<C, S>,
+  objectives: [Objective<S>],
+) {
+  require stands_for(p, a, objectives) and stands_for(q, b, objectives)
+
+  claim geometry.covers(p, q) == covers(a, b, objectives)
+  claim geometry.beats(p, q) == dominates(a, b, objectives)
+  claim geometry.is_before(p, q) == is_ahead_of(a, b, objectives)
+
+  prove every at in 0..objectives.size {
+    (p.costs[at] < q.costs[at]) == objectives[at].favours(a.score, b.score)
+      and (q.costs[at] < p.costs[at]) == objectives[at].favours(b.score, a.score)
+      and (p.costs[at] == q.costs[at]) == objectives[at].ties(a.score, b.score)
+  }
 }

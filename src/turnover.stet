@@ -4,6 +4,7 @@ import ./batch { Batch, Results }
 import ./constraint { Constraint }
 import ./goal { Goal }
 import ./island { Population }
+import ./tradeoffs { are_valued }
 
 // Moves each island's scored candidates out of `results`, and into its population.
 pub fn admit_children<C: Owned + Copy, S: Owned + Copy + Equal>(
@@ -12,6 +13,8 @@ pub fn admit_children<C: Owned + Copy, S: Owned + Copy + Equal>(
   goal: Goal<S>,
 ) {
   require results.size == populations.size
+  require populations.all(population => are_valued(population.members, goal))
+  require results.all(own => are_valued(own.scored, goal))
 
   claim every at in 0..populations.size {
     populations[at].has_admitted((old populations)[at], (old results)[at].scored, goal)
@@ -19,6 +22,10 @@ pub fn admit_children<C: Owned + Copy, S: Owned + Copy + Equal>(
   }
 
   for at, edit population in populations {
+    invariant every done in 0..at {
+      populations[done].has_admitted((old populations)[done], (old results)[done].scored, goal)
+    }
+
     population.admit(replace(edit results[at].scored, []), goal)
   }
 }
