@@ -154,3 +154,19 @@ test "the operators for real numbers give the same numbers to the last digit" {
     [0.47916174396561984, -3.3205691684945773],
   ]
 }
+
+fn hundreds(score: Int) -> F64 { F64(score / 100) }
+fn last_digits(score: Int) -> F64 { F64(score % 100) }
+
+test "a run with objectives gives the same candidates too" {
+  island = Island<Int> { starters: [1001, 2050, 3099], operator: :mutation(nudge), size: 4 }
+  objectives: List<genetic.Objective<Int>> = [:higher(hundreds), :lower(last_digits)]
+  var optimiser = Optimiser<Int, Int>.with_objectives([island, island], objectives, 1)
+  for _ in 0..25 {
+    optimiser.score_pending(n => n)
+    optimiser.advance()
+  }
+
+  expect optimiser.pending().map(entry => entry.candidate)
+    == [8181, 8007, 7632, 7515, 5471, 6041, 6094, 8339]
+}
