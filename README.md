@@ -1,6 +1,6 @@
 # genetic
 
-A reproducible genetic optimiser for candidates of any type. It hands out each generation as a batch, and you score it however you like: in a loop, in tasks or on other machines. The same seed and scores give the same run in whatever order the scores arrive, and the best candidate so far is always kept.
+A reproducible genetic optimiser for candidates of any type. It hands out each generation as a batch, and you score it however you like: in a loop, in tasks or on other machines. The same seed and scores give the same run in whatever order the scores arrive, and the best candidate so far is always kept. With [several objectives](#several-objectives), so is every good trade-off between them.
 
 Add it with `stet add DIR local/genetic`, where DIR is this folder. It needs no grants.
 
@@ -49,16 +49,66 @@ fn main() {
 | Call | What it does |
 |-|-|
 | `Optimiser.new(islands, is_better, seed, constraints, migration)` | Makes generation 0 from the starters. The last two arguments are optional. |
+| `Optimiser.with_objectives(islands, objectives, seed, constraints, migration)` | The same, with objectives in place of a comparison. An empty list fails with `NoObjectives`. |
 | `pending()`, `waiting()` | The candidates that still need an answer, and how many there are. Each has an `id`, an `island`, the `candidate` and its `violation`. |
 | `score(id, score)`, `mark_failed(id)` | Answers for one candidate. It fails with `:unknown`, `:repeated` or `:not_a_number`, and then changes nothing. |
 | `score_pending(evaluate)` | Answers for all of them with one function, which returns none for a failure. It stops at a NaN, with `:not_a_number`, and the rest stay pending. |
 | `advance()` | Breeds the next generation, or fails with `Waiting` if any candidate is pending. |
 | `best()` | The best so far, or none until something is scored. It reads all of the current batch, so don't call it after each score of a large one. |
+| `front()` | The best trade-offs so far. It copies them all, and reads the batch too. With a comparison, it's the best alone. |
 | `generation`, `island_count()`, `members(island)` | Where the run has got to. An island's members come best first. |
 
 A score can be of any type that has `==`. The smaller violation ranks higher, so feasible candidates come first, and scores decide between equal violations.
 
 Ids are plain numbers that count up from 0 and repeat with the seed. So to resume a long run, keep a log of the answers, and give them to a new optimiser with the same settings. For the same reason, an optimiser can't tell its own ids from another's. A log only fits a release that breeds the same candidates from a seed. tests/replay.tests pins some, so that a change is noticed.
+
+## Several objectives
+
+To see the good compromises and then choose, give objectives in place of a comparison. Each is `:lower(f)` or `:higher(f)`, where `f` works out an F64 from your score.
+
+```stet
+import local/genetic { Island, Optimiser, Rng }
+
+data Wing { drag: F64, weight: F64 }
+
+fn drag(wing: Wing) -> F64 { wing.drag }
+fn weight(wing: Wing) -> F64 { wing.weight }
+
+fn simulate(span: Int) -> Wing {
+  Wing { drag: 900.0 / F64(span) + 4.0 * F64(span), weight: 10.0 * F64(span) }
+}
+
+fn resize(edit span: Int, edit rng: Rng) { span = (span + rng.between(-2, 2)).clamp(12, 25) }
+
+fn main() {
+  island = Island<Int> { starters: [20], size: 10, operator: :mutation(resize) }
+  objectives: List<genetic.Objective<Wing>> = [:lower(drag), :lower(weight)]
+  var optimiser = Optimiser<Int, Wing>.with_objectives([island], objectives, seed: 1)
+  for _ in 0..30 {
+    optimiser.score_pending(span => simulate(span))
+    optimiser.advance()
+  }
+
+  // This prints four wings, from "15 m: 120.0 N, 150 kg" to "12 m: 123.0 N, 120 kg".
+  for wing in optimiser.front() {
+    Console.print("{wing.candidate} m: {wing.score.drag.to_fixed(1)} N, {wing.score.weight} kg")
+  }
+}
+```
+
+One candidate *dominates* another if its violation is smaller, or if their violations are equal and it's no worse in any objective and better in at least one. A score is refused as `:not_a_number` if an objective makes a NaN of it, but infinities are allowed. An objective is called on a score many times, so do any slow work as you score.
+
+`front()` has the scored candidates that no scored candidate dominates, from the whole run and every island, even if no island kept them. Of those that are equal in every objective, it has the lowest id. *The front's order* is best first by the first objective, then by the second, and so on, and `best()` is the first.
+
+An island ranks its members and newcomers in layers: first those that none of them dominates, then those that only the first layer dominates, and so on. Selection, survival and migration all go by that ranking. Within a layer:
+
+1. The best in each objective come first, in the objectives' order. One that's the best in several only takes its first place.
+2. The rest follow by *room*, most first. That's the gap between a candidate's two neighbours in each objective, as a share of that objective's range in the layer, summed over the objectives.
+3. Of candidates that are equal in every objective, one takes that place, and the others go last and aren't anyone's neighbours. Newcomers go before members, and otherwise they keep the order that they came in.
+
+The front's order settles the other ties: for the best, for equal room, for who is whose neighbour, and among those that go last. A candidate that lacks a neighbour on one side stands in for it, so its gap is the distance to its one neighbour. An objective whose range in the layer is zero or infinite adds no room. Survivors keep the order that they were ranked in until the island next has newcomers.
+
+The front has no limit, and dominated candidates aren't kept once their generation has ended, unless they're members. With two or three objectives, an island of 1,000 and a front of 20,000, a generation's own work is about 5 ms, or up to 200 ms if the second and third objectives are exact opposites. In that case, and with four or more objectives, the time grows with the square of the front: four take about 2 s at that size.
 
 ## What a comparison has to meet
 
@@ -69,7 +119,7 @@ Score a *beats* score b if `is_better(a, b)` is true and `is_better(b, a)` is fa
 
 `lower_is_better` and `higher_is_better` meet both, for numbers and tuples of them. So does a comparison that works out such a key from each score and compares the keys, as long as no key is NaN. A NaN key, such as a lift of 0 over a drag of 0, ties with everything, so if its candidate is the first to lead, it stays `best()` for good. Work the key out as you score and put it in the score, where a NaN is refused.
 
-Pareto dominance only meets the first, and so does "better by more than 0.1". Under dominance, (9, 0) ties with (5, 5) and with (1, 1), which don't tie with each other. With such a comparison, no candidate that you scored ranks above `best()`, but an island may put its members in the wrong order and drop its best. Score by a tuple or a weighted sum instead, or round each score before you compare.
+Pareto dominance only meets the first, and so does "better by more than 0.1". Under dominance, (9, 0) ties with (5, 5) and with (1, 1), which don't tie with each other. With such a comparison, no candidate that you scored ranks above `best()`, but an island may put its members in the wrong order and drop its best. Use objectives instead, or round each score before you compare.
 
 The package doesn't check your comparison.
 
@@ -77,7 +127,7 @@ The package doesn't check your comparison.
 
 Your functions are stored, so they have to be named ones, and `_` leaves an argument open, as in `reals.blend(_, _, _, 0.5)`. They should take their random numbers from the `Rng` that they're given.
 
-An **`Island`** has `starters` and an `operator`. You can also set its `selection` (a tournament of 2), its `size` (the number of starters), the `children` that it breeds in each generation (its size), and its `elites` (1). Scored children replace the worst members, but an elite only gives way to one that's at least as good. So a few children make a steady-state run, and as many elites as members make a (μ + λ) one.
+An **`Island`** has `starters` and an `operator`. You can also set its `selection` (a tournament of 2), its `size` (the number of starters), the `children` that it breeds in each generation (its size), and its `elites` (1, or its size with objectives). Scored children replace the worst members, but an elite only gives way to one that ranks above it, and a newcomer wins a tie. So a few children make a steady-state run, and as many elites as members make a (μ + λ) one.
 
 | Piece | Cases |
 |-|-|
@@ -98,17 +148,24 @@ The optimiser's own work is about 60 ms for a generation of 100,000 candidates o
 
 ## What's proved
 
-With any comparison:
+With any comparison or objectives:
 
-- `new` succeeds exactly when there's an island, each has a starter, and every route joins islands that exist.
-- A score is accepted exactly when its candidate is pending and it holds no NaN, and a failure exactly when its candidate is pending. That candidate then stops being pending, and the others stay as they were. A refusal changes nothing. If `score_pending` succeeds, nothing is left pending.
+- `new` succeeds exactly when there's an island, each has a starter, and every route joins islands that exist. `with_objectives` also needs an objective.
+- A score is accepted exactly when its candidate is pending and there's no NaN in it or in what an objective makes of it, and a failure exactly when its candidate is pending. That candidate then stops being pending, and the others stay as they were. A refusal changes nothing. If `score_pending` succeeds, nothing is left pending.
 - Answers for two candidates leave exactly the same state in either order. The package can't reach a clock or any other outside source, so that state decides the next generation.
 - `advance` fails exactly when a candidate is pending, and then changes nothing. Otherwise the new batch has as many candidates from each island as its `children` says, so it's never empty, and its ids are past the end of the last one's.
 - Once a generation is answered, `advance` comes to an end without a panic of its own, apart from the four that are listed below.
 - Each candidate that `pending()` hands out is what your repairs, run in order, made of some candidate. Its violation was worked out on what they left, and is 0 exactly when that meets every measure. So `is_feasible()` allows no tolerance.
-- `best()` and each island's members are candidates that `pending()` handed out, each with its own violation and the score that was accepted for it. Ending a generation doesn't change `best()`.
+- `best()`, the front and each island's members are candidates that `pending()` handed out, each with its own violation and the score that was accepted for it. Ending a generation doesn't change `best()`.
 - When two candidates are compared, a feasible one outranks an infeasible one, whatever their scores.
 - When no migration is due, or `migrants` is 0, an island's members are its earlier members or its own children. A migration only adds some of the first `migrants` members of an island that the pattern lets send to it.
+
+With objectives:
+
+- Once a candidate is scored, it's on the front or is dominated or equalled by one that is, whatever answers and generations follow. It never dominates any that's on the front.
+- No member of an island ranks above one that dominates it.
+- `front()` comes to an end without a panic of its own. With a comparison, it's `best()` alone.
+- The front's order is a consistent one, so what follows holds too, with "as good" judged in that order.
 
 If wins carry over:
 
@@ -116,23 +173,24 @@ If wins carry over:
 
 If ties carry over too, which is proved of the two stock comparisons on Int and F64:
 
-- When a generation ends, each island's members are in order, best first. The first is at least as good as the one that was first before, and as each of the island's scored children. A migration doesn't make it worse.
+- When a generation ends, each island's members are in order, best first, if the run has a comparison. With objectives too, the first is at least as good as the one that was first before, and as each of the island's scored children. A migration doesn't make it worse.
 
 ### Where the proofs stop
 
-- They're checked for the types and functions in proved.stet, the demos and test/large.stet, and not for every type. proved.stet has Text candidates with Int scores, a comparison that can be any at all on 256 kinds of score, and operators and constraints that follow arbitrary tables. What's said of several calls, or of panics, is only proved for those.
+- They're checked for the types and functions in proved.stet, the demos and the scripts in test/, and not for every type. proved.stet has Text candidates with Int scores, a comparison that can be any at all on 256 kinds of score, and objectives, operators and constraints that follow arbitrary tables. What's said of several calls, or of panics, is only proved for those.
 - They cover calls that return, and not one in which a function of yours panics or never ends.
 - `advance` may still panic if a custom selection picks a rank that no member has, if schemes or operators are nested deeply enough to fill the stack, or after 2^56 candidates. The fourth is a weighted choice that finds nothing to choose, and it's only tested that this can't happen. Running out of memory isn't covered.
 
 ### What's only tested
 
-- Who survives on an island besides its best, that migrants do move when they're due, and which routes `:random` draws. Generated runs compare these with a plain model, under generated consistent orders.
+- Who survives on an island besides its best, that migrants do move when they're due, and which routes `:random` draws. Generated runs compare these with a plain model, under generated consistent orders and objectives. That covers the order within a layer, and that the layers come one after another.
+- That the front is in order, that it lists only the lowest id of equal candidates, and that `best()` is its first.
 - That an island breeds from its own members, by its own selection and operator, with random numbers of its own.
 - That the first batch is the starters, that `pending()` is in order of ids, and that a violation above 0 is the sum of the measures.
 - Who wins a tie, the defaults, the odds of selections and operators, the stock operators, what `score_pending` answers, and which reason a refusal gives.
-- That a migration's memory stays in proportion to the population, whatever the routes.
+- That a migration's memory stays in proportion to the population, whatever the routes, that past generations' dominated candidates are let go, and how long a generation takes with a front of 20,000.
 - The exact candidates that a seed gives, for each migration pattern and stock operator.
 
-Generated runs also compare shuffled and repeated scores with orderly ones, and `best()` with a log of every score.
+Generated runs also compare shuffled and repeated scores with orderly ones, and `best()` and `front()` with a log of every score.
 
 These are checked at run time, and panic: a weight, probability or count that's out of range, an island that `members` doesn't have, a rank from a custom selection that no member has, and lists of different lengths in `reals`.
