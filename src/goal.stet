@@ -112,9 +112,5 @@ proof fn one_leads_or_they_tie<S: Owned>(objectives: [Objective<S>], a: S, b: S,
     or leads_on(objectives, b, a)
     or every at in 0..count { objectives[at].ties(a, b) }
 
-  if count > 0 {
-    one_leads_or_they_tie(objectives, a, b, count - 1)
-    spec last = objectives[count - 1]
-    prove last.ties(a, b) or last.favours(a, b) or last.favours(b, a)
-  }
+  if count > 0 { one_leads_or_they_tie(objectives, a, b, count - 1) }
 }

@@ -162,6 +162,7 @@ fn depth_of(point: Point, layers: [Layer]) -> Size {
 
   var low = 0, high = layers.size
   while low < high {
+    // The answer lies between a layer that dominates the point and one that doesn't.
     invariant if is_orderly and low > 0 { is_dominated(point, layers[low - 1].points) }
     invariant if is_orderly and high < layers.size { not is_dominated(point, layers[high].points) }
 
@@ -207,23 +208,11 @@ spec fn can_follow(point: Point, points: [Point]) -> Bool {
   }
 }
 
-proof fn covering_carries_over(a: Point, b: Point, c: Point) {
-  require covers(a, b) and covers(b, c)
-
-  claim covers(a, c) and if beats(a, b) or beats(b, c) { beats(a, c) }
-}
-
 // If a layer covers some points, none of them dominates any of the layer.
 proof fn is_out_of_reach(kept: Point, layer: [Point], points: [Point]) {
   require not is_dominated(kept, layer) and every point in points { is_covered(point, layer) }
 
   claim not is_dominated(kept, points)
-
-  prove every point in points { not beats(point, kept) } by {
-    if beats(point, kept) and layer.first_where(other => covers(other, point)) is some(other) {
-      covering_carries_over(other, point, kept)
-    }
-  }
 }
 
 proof fn later_layer_is_no_threat(layers: [Layer], depth: Int, later: Int) {
@@ -257,7 +246,7 @@ proof fn layer_grows(points: [Point], point: Point) {
 
   claim is_layer(points + [point])
 
-  prove every other in points { not beats(point, other) } by { order_is_total(point, other) }
+  prove every other in points { not beats(point, other) }
 }
 
 // Why `Layer.dominates` needn't look at every point.
@@ -280,12 +269,9 @@ proof fn shortcuts_hold(points: [Point], point: Point) {
     }
   }
 
-  prove every other in points { other.violation == last.violation }
   prove if last.violation == point.violation and last.costs != point.costs {
     every other in points { not covers(point, other) }
   } by {
     order_is_total(last, point)
-    prove every other in points { is_before(other, point) }
-    prove every other in points { not covers(point, other) } by { order_is_total(point, other) }
   }
 }

@@ -98,14 +98,6 @@ pub proof fn order_is_total(a: Point, b: Point) {
   claim not (is_before(a, b) and is_before(b, a))
   claim if covers(a, b) { not is_before(b, a) }
   claim if beats(a, b) { is_before(a, b) }
-
-  spec first = range_list(0, a.costs.size).find_where(at => a.costs[at] != b.costs[at])
-  if first is some(at) {
-    prove a.costs[at] != b.costs[at]
-      and every earlier in 0..at { a.costs[earlier] == b.costs[earlier] }
-  } else {
-    prove every at in 0..a.costs.size { a.costs[at] == b.costs[at] }
-  }
 }
 
 pub proof fn order_is_consistent(a: Point, b: Point, c: Point) {

@@ -156,7 +156,6 @@ pub proof fn objectives_are_consistent<S: Owned + Equal>(goal: Goal<S>) {
       }
     } by {
       leading_is_consistent(objectives, a, b, c)
-      leading_is_consistent(objectives, b, c, a)
     }
   }
 }

@@ -158,10 +158,4 @@ proof fn points_compare_alike<C: Owned, S: Owned>(
   claim geometry.covers(p, q) == covers(a, b, objectives)
   claim geometry.beats(p, q) == dominates(a, b, objectives)
   claim geometry.is_before(p, q) == is_ahead_of(a, b, objectives)
-
-  prove every at in 0..objectives.size {
-    (p.costs[at] < q.costs[at]) == objectives[at].favours(a.score, b.score)
-      and (q.costs[at] < p.costs[at]) == objectives[at].favours(b.score, a.score)
-      and (p.costs[at] == q.costs[at]) == objectives[at].ties(a.score, b.score)
-  }
 }
