@@ -127,7 +127,7 @@ The package doesn't check your comparison.
 
 Your functions are stored, so they have to be named ones, and `_` leaves an argument open, as in `reals.blend(_, _, _, 0.5)`. They should take their random numbers from the `Rng` that they're given.
 
-An **`Island`** has `starters` and an `operator`. You can also set its `selection` (a tournament of 2), its `size` (the number of starters), the `children` that it breeds in each generation (its size), and its `elites` (1, or its size with objectives). Scored children replace the worst members, but an elite only gives way to one that ranks above it, and a newcomer wins a tie. So a few children make a steady-state run, and as many elites as members make a (μ + λ) one.
+An **`Island`** has `starters` and an `operator`. You can also set its `selection` (a tournament of 2), its `size` (the number of starters), the `children` that it breeds in each generation (its size), and its `elites` (1, or its size with objectives). Scored children replace the worst members, but an elite only gives way to one that ranks above it, as an equal newcomer does. So a few children make a steady-state run, and as many elites as members make a (μ + λ) one.
 
 | Piece | Cases |
 |-|-|
