@@ -1,0 +1,91 @@
+#!/bin/sh
+# Proves new programs that add the package, as a user's would. An importer's proof assumes less of
+# the package than the package's own does, so it can fail where that passes. Run it from the
+# project's top. With nothing cached, it takes several minutes.
+set -eu
+
+package=$PWD
+program=$(mktemp -d)
+trap 'rm -rf "$program"' EXIT
+cd "$program"
+mkdir src
+cp "$package/package.stet" .
+echo 'fn main() {}' > src/main.stet
+stet add "$package" local/genetic > log 2>&1 || { cat log; exit 1; }
+
+give_up() { cat log; echo "FAILED: $1"; exit 1; }
+
+# Proves the program that's on standard input, and expects that exit code.
+proves() {
+  cat > src/main.stet
+  rm -rf proofs
+  started=$(date +%s) code=0
+  stet prove --time-limit 180 > log 2>&1 || code=$?
+  [ "$code" -eq "$2" ] || give_up "$1 exits with $code"
+  echo "$1: $(($(date +%s) - started)) s"
+}
+
+prints() {
+  stet run > printed 2> log || give_up "it doesn't run"
+  printf '%s\n' "$@" | diff - printed > log || give_up "it prints something else"
+}
+
+# Prints README.md's nth example, with a claim that has nothing to do with the package.
+example() {
+  awk -v n="$1" '/^```/ { inside = /stet/ && ++seen == n; next } inside' "$package/README.md" |
+    sed 's/seed: 1/seed: larger(0, 1)/'
+  echo '
+fn larger(a: Int, b: Int) -> Int {
+  claim result >= a and result >= b
+
+  if a > b { a } else { b }
+}'
+}
+
+tin() { example 1; }
+wing() { example 2; }
+
+listed_wing() {
+  wing | sed '
+    s/^data Wing .*/type Wing = List<F64>/
+    s/wing\.drag/wing[0]/; s/wing\.score\.drag/wing.score[0]/
+    s/wing\.weight/wing[1]/; s/wing\.score\.weight/wing.score[1]/
+    s/Wing { drag: \(.*\), weight: \(.*\) }/[\1, \2]/'
+}
+
+is_lighter='
+fn is_lighter(a: Wing, b: Wing) -> Bool { weight(a) < weight(b) }'
+
+wing | proves "objectives alone" 0
+prints "15 m: 120.0 N, 150 kg" "14 m: 120.3 N, 140 kg" "13 m: 121.2 N, 130 kg" \
+  "12 m: 123.0 N, 120 kg"
+
+{
+  wing | sed 's/optimiser\.advance()/end_generation(edit optimiser)/'
+  echo '
+fn end_generation(edit optimiser: Optimiser<Int, Wing>) {
+  claim if succeeds { not optimiser.pending().is_empty() }
+
+  optimiser.advance()
+}'
+} | proves "a claim that rests on the package's" 0
+
+listed_wing | proves "objectives that could panic" 0
+
+{
+  wing | sed 's/^  for _ in/  _ = Optimiser<Int, Wing>.new([island], is_lighter, seed: 1)\n&/'
+  echo "$is_lighter"
+} | proves "objectives and a comparison" 0
+
+tin | proves "a comparison alone" 0
+prints "330 ml takes 264 cm² of metal"
+
+wing | sed 's/result >= a and result >= b/result < a and result < b/' | proves "a false claim" 3
+line=$(grep -n 'claim result < a' src/main.stet | cut -d: -f1)
+grep -q "^src/main.stet:$line: this claim is false" log || give_up "the false claim isn't reported"
+if grep -q '^deps/' log; then give_up "a claim of the package is blamed"; fi
+
+{
+  listed_wing | sed '/^fn drag/d; /^  objectives:/d; s/with_objectives/new/; s/, objectives,/, is_lighter,/'
+  echo "$is_lighter"
+} | proves "a comparison that could panic" 0
