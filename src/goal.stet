@@ -60,10 +60,28 @@ pub fn can_value<S: Owned>(score: S, objectives: [Objective<S>]) -> Bool {
 
 // The definitions below don't use `cost_of`, so that a slip there would break the claims.
 
+// A claim says nothing where working it out would panic, so no proof could use one that called a
+// user's function that might. These two give such a call an answer: a NaN, or that `a` isn't first.
 pub spec fn Objective.value(self, score: S) -> F64 {
+  if call_objective(self, score) returns _ { call_objective(self, score) } else { F64.nan() }
+}
+
+pub spec fn Goal.puts_first(self, a: S, b: S) -> Bool {
   match self {
+    :comparison(_) => call_comparison(self, a, b) returns _ and call_comparison(self, a, b)
+    :objectives(objectives) => leads_on(objectives, a, b)
+  }
+}
+
+// Only claims call these, since they can't ask whether a stored function returns.
+fn call_objective<S: Owned>(objective: Objective<S>, score: S) -> F64 {
+  match objective {
     :lower(value_of) | :higher(value_of) => value_of(score)
   }
+}
+
+fn call_comparison<S: Owned>(goal: Goal<S>, a: S, b: S) -> Bool {
+  goal is :comparison(is_better) and is_better(a, b)
 }
 
 pub spec fn Objective.favours(self, a: S, b: S) -> Bool {
@@ -76,13 +94,6 @@ pub spec fn Objective.ties(self, a: S, b: S) -> Bool { @value(a) == @value(b) }
 pub spec fn leads_on<S: Owned>(objectives: [Objective<S>], a: S, b: S) -> Bool {
   any at in 0..objectives.size {
     objectives[at].favours(a, b) and every earlier in 0..at { objectives[earlier].ties(a, b) }
-  }
-}
-
-pub spec fn Goal.puts_first(self, a: S, b: S) -> Bool {
-  match self {
-    :comparison(is_better) => is_better(a, b)
-    :objectives(objectives) => leads_on(objectives, a, b)
   }
 }
 
