@@ -15,6 +15,7 @@ These hold for any objectives, and for every comparison that README.md allows.
 8. No trade-off is lost: every candidate that I've scored is on the front, or is dominated or equalled by one that is. Nothing on the front is dominated.
 9. No member of an island ranks above one that dominates it.
 10. The memory that's kept doesn't grow with the dominated candidates of past generations. The front itself has no limit.
+11. Using objectives, with or without a comparison, never makes my proof fail on a claim of the package.
 
 ## Other rules that a user would notice
 - A comparison has to be a consistent order, as README.md explains. Dominance isn't one, so it takes objectives.

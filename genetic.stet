@@ -134,6 +134,7 @@ pub fn Optimiser.with_objectives(
   claim if succeeds { result.has_consistent_order() }
 
   proof ranking.objectives_are_consistent(Goal<S>.objectives(objectives))
+  goals.store_a_comparison<S>()
   if objectives.is_empty() { fail NoObjectives {} }
   set_up(islands, :objectives(objectives), seed, constraints, migration)
 }

@@ -16,6 +16,13 @@ pub type Goal<S: Owned> =
   | comparison(fn(S, S) -> Bool)
   | objectives(List<Objective<S>>)
 
+// A proof about a stored function goes by those of its type that the program stores. If there are
+// none, it knows nothing of a call, and can't prove what's claimed of sorting by a comparison. So a
+// run with objectives stores one, which is never called. One that only a claim stores won't do.
+pub fn store_a_comparison<S: Owned>() { _ = Goal<S>.comparison(always_ties) }
+
+fn always_ties<S: Owned>(_a: S, _b: S) -> Bool { false }
+
 // Whether score `a` is better than score `b`. With objectives this is the front's order, in which
 // the first that tells them apart decides.
 pub fn Goal.prefers(self, a: S, b: S) -> Bool {
