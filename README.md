@@ -184,7 +184,6 @@ If ties carry over too, which is proved of the two stock comparisons on Int and 
 ### What's only tested
 
 - That a program which imports the package passes its own proof, with objectives, a comparison or both. slow/importers.sh tries that. One that uses an optimiser but never starts one is untried: if its proof fails in the package, have it call `new` or `with_objectives`.
-
 - Who survives on an island besides its best, that migrants do move when they're due, and which routes `:random` draws. Generated runs compare these with a plain model, under generated consistent orders and objectives. That covers the order within a layer, and that the layers come one after another.
 - That the front is in order, that it lists only the lowest id of equal candidates, and that `best()` is its first.
 - That an island breeds from its own members, by its own selection and operator, with random numbers of its own.
