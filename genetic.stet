@@ -7,6 +7,7 @@ import ./src/batch { Batch }
 import ./src/choices
 import ./src/constraint
 import ./src/goal as goals { Goal }
+import ./src/grade
 import ./src/turnover { admit_children, breed_batch }
 import ./src/island { Population }
 import ./src/migration as migrations
@@ -17,7 +18,7 @@ import ./src/tradeoffs { Front }
 
 pub type Rng = random.Rng
 pub type Id = ranking.Id
-pub type Violation = ranking.Violation
+pub type Violation = grade.Violation
 pub type Entry<C: Owned> = batch.Entry<C>
 pub type Scored<C: Owned, S: Owned> = ranking.Scored<C, S>
 pub type Refusal = batch.Refusal

@@ -6,7 +6,8 @@
 import random { Rng }
 import ./constraint { Constraint, enforce, is_enforced }
 import ./goal { Goal, Objective, is_rankable }
-import ./ranking { Id, Scored, Violation, is_among, is_as_good, is_transitive, outranks }
+import ./grade { Violation }
+import ./ranking { Id, Scored, is_among, is_as_good, is_transitive, outranks }
 import ./tradeoffs { Front, is_covered, is_on, undominated }
 
 // A candidate that's handed out to be scored.

@@ -1,7 +1,7 @@
 // Constraints, which each candidate goes through before it's handed out.
 
 import random { Rng }
-import ./ranking { Violation }
+import ./grade { Violation }
 
 pub type Constraint<C: Owned> =
   // Changes a candidate so that it meets the constraint.

@@ -1,6 +1,6 @@
 // What objectives see of a scored candidate, and how two such points compare.
 
-import ./ranking { Violation }
+import ./grade { Violation }
 import ./staircase { Cost }
 
 // `at` is the candidate's position in the group that's being ranked. It has a cost for each

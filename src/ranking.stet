@@ -1,12 +1,10 @@
 // Decides which of two scored candidates is the better one.
 
 import ./goal { Goal, Objective, is_rankable, leading_is_consistent }
+import ./grade { Violation }
 
 // Ids count up from 0 in the order that candidates are handed out, and are never used twice.
 pub type Id = Int
-
-// How far a candidate is from meeting its constraints. It's 0 if it meets them all.
-pub type Violation = F64 where it >= 0.0
 
 pub data Scored<C: Owned, S: Owned> {
   id: Id,
