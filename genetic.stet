@@ -112,10 +112,15 @@ pub fn Optimiser.new(
 ) -> Optimiser<C, S> fails SetupError {
   claim succeeds == can_start(islands, old migration)
   claim if succeeds {
-    result.is_start_of(islands, :comparison(old is_better), old constraints, old migration)
+    result.is_start_of(
+      islands,
+      Goal { aim: :comparison(old is_better) },
+      old constraints,
+      old migration,
+    )
   }
 
-  set_up(islands, :comparison(is_better), seed, constraints, migration)
+  set_up(islands, Goal { aim: :comparison(is_better) }, seed, constraints, migration)
 }
 
 // Starts a run that looks for the best trade-offs between these objectives.
@@ -128,16 +133,22 @@ pub fn Optimiser.with_objectives(
 ) -> Optimiser<C, S> fails SetupError | NoObjectives {
   claim succeeds == (not (old objectives).is_empty() and can_start(islands, old migration))
   claim if succeeds {
-    result.is_start_of(islands, :objectives(old objectives), old constraints, old migration)
+    result.is_start_of(
+      islands,
+      Goal { aim: :objectives(old objectives) },
+      old constraints,
+      old migration,
+    )
   }
 
   // So whatever is claimed for a consistent comparison holds for the front's order too.
   claim if succeeds { result.has_consistent_order() }
 
-  proof ranking.objectives_are_consistent(Goal<S>.objectives(objectives))
   goals.store_a_comparison<S>()
   if objectives.is_empty() { fail NoObjectives {} }
-  set_up(islands, :objectives(objectives), seed, constraints, migration)
+  goal = Goal<S> { aim: :objectives(objectives) }
+  proof ranking.objectives_are_consistent(goal)
+  set_up(islands, goal, seed, constraints, migration)
 }
 
 fn set_up<C: Owned + Copy, S: Owned + Copy + Equal>(
@@ -281,9 +292,9 @@ pub fn Optimiser.best(self) -> Scored<C, S>? {
 // it only has the lowest id. In a run with a comparison, it's the best alone.
 pub fn Optimiser.front(self) -> List<Scored<C, S>> {
   claim every kept in result { @remembers(kept) }
-  claim if @goal is :comparison(_) { result.size <= 1 and identical(result.first(), @best()) }
+  claim if @goal.aim is :comparison(_) { result.size <= 1 and identical(result.first(), @best()) }
 
-  claim if @goal is :objectives(objectives) {
+  claim if @goal.aim is :objectives(objectives) {
     every rival: Scored<C, S> {
       if @has_weighed(rival) {
         (any kept in result { ranking.covers(kept, rival, objectives) })
@@ -292,7 +303,7 @@ pub fn Optimiser.front(self) -> List<Scored<C, S>> {
     }
   }
 
-  match @goal {
+  match @goal.aim {
     :comparison(_) => if @best() is some(best) { [best] } else { [] }
     :objectives(objectives) => @batch.front(@earlier_front, objectives).map(shared => shared.value)
   }
@@ -303,7 +314,7 @@ pub fn Optimiser.members(self, island: Size) -> [Scored<C, S>] {
   require island < @island_count()
 
   claim identical(result, @populations[island].members[..])
-  claim if @goal is :objectives(objectives) { ranking.respects_dominance(result, objectives) }
+  claim if @goal.aim is :objectives(objectives) { ranking.respects_dominance(result, objectives) }
 
   @populations[island].members
 }
@@ -360,7 +371,10 @@ pub fn Optimiser.advance(edit self) fails Waiting uses nothing {
   if @batch.waiting > 0 { fail Waiting { count: @batch.waiting } }
 
   @earlier_best = @best()
-  if @goal is :objectives(objectives) { @earlier_front = @batch.front(@earlier_front, objectives) }
+  if @goal.aim is :objectives(objectives) {
+    @earlier_front = @batch.front(@earlier_front, objectives)
+  }
+
   @generation = Size.of(@generation + 1) else counter_is_full()
   first_id = Size.of(@batch.next_id()) else counter_is_full()
   ended = replace(edit @batch, Batch<C, S>.new(first_id))
@@ -448,7 +462,7 @@ spec fn Optimiser.is_answered_since(self, before: Optimiser<C, S>, id: Id) -> Bo
 
 // A run with a comparison has none.
 pub spec fn Optimiser.objectives(self) -> [Objective<S>] {
-  if @goal is :objectives(objectives) { objectives } else { [] }
+  if @goal.aim is :objectives(objectives) { objectives } else { [] }
 }
 
 pub spec fn Optimiser.prefers(self, a: S, b: S) -> Bool { @goal.puts_first(a, b) }
@@ -470,7 +484,7 @@ pub spec fn Optimiser.has_counted(self, scored: Scored<C, S>) -> Bool {
 // Whether `front` takes account of this candidate, because it's either in the current batch, or
 // dominated or equalled by one on the front of the earlier ones.
 pub spec fn Optimiser.has_weighed(self, scored: Scored<C, S>) -> Bool {
-  :objectives(objectives) = @goal else return false
+  :objectives(objectives) = @goal.aim else return false
   goals.has_values(scored.score, objectives)
     and (@batch.has_scored(scored) or tradeoffs.is_covered(scored, @earlier_front, objectives))
 }

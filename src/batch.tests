@@ -1,6 +1,6 @@
 fn is_lower<S: Ordered>(a: S, b: S) -> Bool { a < b }
 
-const lowest = Goal<F64>.comparison(is_lower)
+const lowest = Goal<F64> { aim: :comparison(is_lower) }
 
 // Its ids are 10, 11 and 12.
 fn three_wings() -> Batch<Text, F64> {
@@ -41,8 +41,10 @@ test "an answer for an unknown id is refused, and changes nothing" {
 fn first_part(score: (Int, F64)) -> F64 { F64(score.0) }
 
 test "a NaN is refused wherever it is in a score, but an infinity isn't" {
-  goal: Goal<(Int, F64)> =
-    each(:comparison(is_lower<(Int, F64)>), :objectives([:lower(first_part)]))
+  goal = Goal<(Int, F64)> {
+    aim: each(:comparison(is_lower<(Int, F64)>), :objectives([:lower(first_part)])),
+  }
+
   var batch = Batch<Text, (Int, F64)>.new(0)
   batch.add(0, "delta", 0.0)
   expect batch.score(0, (1, 0.0 / 0.0), goal) fails :not_a_number(0)

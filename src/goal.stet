@@ -11,15 +11,18 @@ pub fn Objective.cost_of(self, score: S) -> F64 {
   }
 }
 
-pub type Goal<S: Owned> =
+pub type Aim<S: Owned> =
   // Says whether the first score is better than the second.
   | comparison(fn(S, S) -> Bool)
   | objectives(List<Objective<S>>)
 
+// All that decides how a run ranks its candidates.
+pub data Goal<S: Owned> { aim: Aim<S> }
+
 // A proof about a stored function goes by those of its type that the program stores. If there are
 // none, it knows nothing of a call, and can't prove what's claimed of sorting by a comparison. So a
 // run with objectives stores one, which is never called. One that only a claim stores won't do.
-pub fn store_a_comparison<S: Owned>() { _ = Goal<S>.comparison(always_ties) }
+pub fn store_a_comparison<S: Owned>() { _ = Aim<S>.comparison(always_ties) }
 
 fn always_ties<S: Owned>(_a: S, _b: S) -> Bool { false }
 
@@ -28,7 +31,7 @@ fn always_ties<S: Owned>(_a: S, _b: S) -> Bool { false }
 pub fn Goal.prefers(self, a: S, b: S) -> Bool {
   claim result == @puts_first(a, b)
 
-  match self {
+  match @aim {
     :comparison(is_better) => is_better(a, b)
     :objectives(objectives) => is_ahead(objectives, a, b)
   }
@@ -55,7 +58,7 @@ pub fn Goal.can_rank<S: Owned + Equal>(self, score: S) -> Bool {
 
   if score != score { return false }
 
-  :objectives(objectives) = self else return true
+  :objectives(objectives) = @aim else return true
   can_value(score, objectives)
 }
 
@@ -74,7 +77,7 @@ pub spec fn Objective.value(self, score: S) -> F64 {
 }
 
 pub spec fn Goal.puts_first(self, a: S, b: S) -> Bool {
-  match self {
+  match @aim {
     :comparison(_) => call_comparison(self, a, b) returns _ and call_comparison(self, a, b)
     :objectives(objectives) => leads_on(objectives, a, b)
   }
@@ -88,7 +91,7 @@ fn call_objective<S: Owned>(objective: Objective<S>, score: S) -> F64 {
 }
 
 fn call_comparison<S: Owned>(goal: Goal<S>, a: S, b: S) -> Bool {
-  goal is :comparison(is_better) and is_better(a, b)
+  goal.aim is :comparison(is_better) and is_better(a, b)
 }
 
 pub spec fn Objective.favours(self, a: S, b: S) -> Bool {
@@ -111,7 +114,7 @@ pub spec fn has_values<S: Owned>(score: S, objectives: [Objective<S>]) -> Bool {
 // Whether a score holds no NaN, and no objective makes one of it. Any other is refused, so a
 // comparison is never asked about one.
 pub spec fn is_rankable<S: Owned + Equal>(score: S, goal: Goal<S>) -> Bool {
-  score == score and if goal is :objectives(objectives) { has_values(score, objectives) }
+  score == score and if goal.aim is :objectives(objectives) { has_values(score, objectives) }
 }
 
 pub proof fn leading_is_consistent<S: Owned>(objectives: [Objective<S>], a: S, b: S, c: S) {

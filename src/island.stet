@@ -61,7 +61,7 @@ pub fn Population.new<C: Owned + Copy, S: Owned + Equal>(
 }
 
 fn default_elites<S: Owned>(goal: Goal<S>, size: Count) -> Count {
-  match goal {
+  match goal.aim {
     :comparison(_) => 1
     :objectives(_) => size
   }
@@ -78,7 +78,7 @@ pub fn Population.admit<C: Owned + Copy, S: Owned + Copy + Equal>(
   claim @has_admitted(old self, old newcomers, goal)
 
   // Room depends on who else is there, so ranking the survivors again could change their order.
-  if newcomers.is_empty() and goal is :objectives(_) { return }
+  if newcomers.is_empty() and goal.aim is :objectives(_) { return }
 
   @members.truncate(max(@elites, @size - newcomers.size))
 
@@ -99,13 +99,13 @@ fn best_of<C: Owned + Copy, S: Owned + Copy + Equal>(
 
   claim result.size == min(count, given.size)
   claim every scored in result { is_among(scored, given) }
-  claim if goal is :objectives(objectives) { respects_dominance(result, objectives) }
+  claim if goal.aim is :objectives(objectives) { respects_dominance(result, objectives) }
   claim if is_consistent(goal) and are_rankable(given, goal) { follows_comparison(result, goal) }
   claim if is_consistent(goal) and are_rankable(given, goal) {
     every scored in given { is_as_good(result.first(), scored, goal) }
   }
 
-  match goal {
+  match goal.aim {
     :comparison(is_better) => {
       group.sort_with((a, b) => outranks(a, b, is_better))
       prove if is_consistent(goal) and are_rankable(given, goal) { is_best_first(group, goal) }

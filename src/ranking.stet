@@ -132,18 +132,18 @@ pub spec fn respects_dominance<C: Owned, S: Owned>(
 // What's always true of an island's members.
 pub spec fn are_sound<C: Owned, S: Owned + Equal>(members: [Scored<C, S>], goal: Goal<S>) -> Bool {
   are_rankable(members, goal)
-    and if goal is :objectives(objectives) { respects_dominance(members, objectives) }
+    and if goal.aim is :objectives(objectives) { respects_dominance(members, objectives) }
 }
 
 // Whether the members are in order, if the goal is a comparison. Layers have an order of their own.
 pub spec fn follows_comparison<C: Owned, S: Owned>(members: [Scored<C, S>], goal: Goal<S>) -> Bool {
-  goal is :objectives(_) or is_best_first(members, goal)
+  goal.aim is :objectives(_) or is_best_first(members, goal)
 }
 
 pub proof fn objectives_are_consistent<S: Owned + Equal>(goal: Goal<S>) {
-  claim if goal is :objectives(_) { is_consistent(goal) }
+  claim if goal.aim is :objectives(_) { is_consistent(goal) }
 
-  if goal is :objectives(objectives) {
+  if goal.aim is :objectives(objectives) {
     prove every a: S {
       every b: S {
         every c: S {

@@ -9,7 +9,7 @@ import ./staircase { Cost }
 
 // Whether each objective, if there are any, makes a number of each of these scores.
 pub fn are_valued<C: Owned, S: Owned>(group: [Scored<C, S>], goal: Goal<S>) -> Bool {
-  :objectives(objectives) = goal else return true
+  :objectives(objectives) = goal.aim else return true
   group.all(scored => can_value(scored.score, objectives))
 }
 
