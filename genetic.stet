@@ -19,6 +19,7 @@ import ./src/tradeoffs { Front }
 pub type Rng = random.Rng
 pub type Id = ranking.Id
 pub type Violation = grade.Violation
+pub type ViolationStep = grade.ViolationStep
 pub type Entry<C: Owned> = batch.Entry<C>
 pub type Scored<C: Owned, S: Owned> = ranking.Scored<C, S>
 pub type Refusal = batch.Refusal
@@ -103,24 +104,29 @@ pub type Optimiser<C: Owned + Copy, S: Owned + Copy + Equal> {
 // `is_better(a, b)` says whether score a is better than score b. It has to be a consistent order,
 // in which both wins and ties carry over: if a beats b and b beats c then a beats c, and if a ties
 // with b and b ties with c then a ties with c. Two scores tie if it says the same both ways round.
+//
+// With a `violation_step`, violations that round to the same number of steps count as equal. A
+// feasible candidate still ranks above every infeasible one.
 pub fn Optimiser.new(
   islands: [Island<C>],
   take is_better: fn(S, S) -> Bool,
   seed: i128,
   take constraints: List<Constraint<C>> = [],
   take migration: Migration = Migration {},
+  violation_step: ViolationStep? = none,
 ) -> Optimiser<C, S> fails SetupError {
   claim succeeds == can_start(islands, old migration)
   claim if succeeds {
     result.is_start_of(
       islands,
-      Goal { aim: :comparison(old is_better) },
+      Goal { aim: :comparison(old is_better), step: violation_step },
       old constraints,
       old migration,
     )
   }
 
-  set_up(islands, Goal { aim: :comparison(is_better) }, seed, constraints, migration)
+  goal = Goal<S> { aim: :comparison(is_better), step: violation_step }
+  set_up(islands, goal, seed, constraints, migration)
 }
 
 // Starts a run that looks for the best trade-offs between these objectives.

@@ -151,7 +151,8 @@ pub fn Batch.best<C: Owned + Copy, S: Owned + Copy + Equal>(
     }
 
     :scored(scored) = slot else continue
-    if best is some(leader) and not outranks(scored, leader, (a, b) => goal.prefers(a, b)) {
+    if best is some(leader)
+        and not outranks(scored, leader, goal.step, (a, b) => goal.prefers(a, b)) {
       continue
     }
 

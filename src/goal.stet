@@ -1,4 +1,6 @@
-// What a run wants of its scores.
+// What a run wants of its candidates.
+
+import ./grade { ViolationStep }
 
 // Works out a number from a score, and says whether lower or higher is better.
 pub type Objective<S: Owned> = lower(fn(S) -> F64) | higher(fn(S) -> F64)
@@ -17,7 +19,7 @@ pub type Aim<S: Owned> =
   | objectives(List<Objective<S>>)
 
 // All that decides how a run ranks its candidates.
-pub data Goal<S: Owned> { aim: Aim<S> }
+pub data Goal<S: Owned> { aim: Aim<S>, step: ViolationStep? = none }
 
 // A proof about a stored function goes by those of its type that the program stores. If there are
 // none, it knows nothing of a call, and can't prove what's claimed of sorting by a comparison. So a

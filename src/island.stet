@@ -107,7 +107,7 @@ fn best_of<C: Owned + Copy, S: Owned + Copy + Equal>(
 
   match goal.aim {
     :comparison(is_better) => {
-      group.sort_with((a, b) => outranks(a, b, is_better))
+      group.sort_with((a, b) => outranks(a, b, goal.step, is_better))
       prove if is_consistent(goal) and are_rankable(given, goal) { is_best_first(group, goal) }
       group.truncate(count)
 

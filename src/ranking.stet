@@ -1,7 +1,7 @@
 // Decides which of two scored candidates is the better one.
 
 import ./goal { Goal, Objective, is_rankable, leading_is_consistent }
-import ./grade { Violation }
+import ./grade { Violation, ViolationStep, grade_of }
 
 // Ids count up from 0 in the order that candidates are handed out, and are never used twice.
 pub type Id = Int
@@ -18,16 +18,21 @@ pub data Scored<C: Owned, S: Owned> {
 
 pub fn Scored.is_feasible(self) -> Bool { @violation == 0.0 }
 
-// Whether `a` ranks above `b`. The smaller violation wins, and only then the better score.
+// Whether `a` ranks above `b`. The lower grade of violation wins, and only then the better score.
 pub fn outranks<C: Owned, S: Owned>(
   a: Scored<C, S>,
   b: Scored<C, S>,
+  step: ViolationStep?,
   is_better: fn(S, S) -> Bool,
 ) -> Bool {
   claim if a.is_feasible() and not b.is_feasible() { result }
   claim if b.is_feasible() and not a.is_feasible() { not result }
 
-  if a.violation != b.violation { return a.violation < b.violation }
+  // Most candidates of most runs are feasible, and then there's no need to look at the step.
+  if a.violation != b.violation {
+    (grade, other_grade) = (grade_of(a.violation, step), grade_of(b.violation, step))
+    if grade != other_grade { return grade < other_grade }
+  }
 
   // Asking both ways makes a comparison that's written with <= see ties as one with < does.
   is_better(a.score, b.score) and not is_better(b.score, a.score)
@@ -76,11 +81,27 @@ pub spec fn is_as_good<C: Owned, S: Owned>(
   goal: Goal<S>,
 ) -> Bool {
   leader = best else return false
-  if leader.violation == rival.violation {
+  if violates_equally(leader, rival, goal.step) {
     not beats(rival.score, leader.score, goal)
   } else {
-    leader.violation < rival.violation
+    violates_less(leader, rival, goal.step)
   }
+}
+
+pub spec fn violates_less<C: Owned, S: Owned>(
+  a: Scored<C, S>,
+  b: Scored<C, S>,
+  step: ViolationStep?,
+) -> Bool {
+  grade_of(a.violation, step) < grade_of(b.violation, step)
+}
+
+pub spec fn violates_equally<C: Owned, S: Owned>(
+  a: Scored<C, S>,
+  b: Scored<C, S>,
+  step: ViolationStep?,
+) -> Bool {
+  grade_of(a.violation, step) == grade_of(b.violation, step)
 }
 
 // Whether each of these is as good as all that come after it.
