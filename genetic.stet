@@ -129,19 +129,21 @@ pub fn Optimiser.new(
   set_up(islands, goal, seed, constraints, migration)
 }
 
-// Starts a run that looks for the best trade-offs between these objectives.
+// Starts a run that looks for the best trade-offs between these objectives. The other arguments
+// are as for `new`.
 pub fn Optimiser.with_objectives(
   islands: [Island<C>],
   take objectives: List<Objective<S>>,
   seed: i128,
   take constraints: List<Constraint<C>> = [],
   take migration: Migration = Migration {},
+  violation_step: ViolationStep? = none,
 ) -> Optimiser<C, S> fails SetupError | NoObjectives {
   claim succeeds == (not (old objectives).is_empty() and can_start(islands, old migration))
   claim if succeeds {
     result.is_start_of(
       islands,
-      Goal { aim: :objectives(old objectives) },
+      Goal { aim: :objectives(old objectives), step: violation_step },
       old constraints,
       old migration,
     )
@@ -152,7 +154,7 @@ pub fn Optimiser.with_objectives(
 
   goals.store_a_comparison<S>()
   if objectives.is_empty() { fail NoObjectives {} }
-  goal = Goal<S> { aim: :objectives(objectives) }
+  goal = Goal<S> { aim: :objectives(objectives), step: violation_step }
   proof ranking.objectives_are_consistent(goal)
   set_up(islands, goal, seed, constraints, migration)
 }
@@ -303,15 +305,16 @@ pub fn Optimiser.front(self) -> List<Scored<C, S>> {
   claim if @goal.aim is :objectives(objectives) {
     every rival: Scored<C, S> {
       if @has_weighed(rival) {
-        (any kept in result { ranking.covers(kept, rival, objectives) })
-          and every kept in result { not ranking.dominates(rival, kept, objectives) }
+        (any kept in result { ranking.covers(kept, rival, objectives, @goal.step) })
+          and every kept in result { not ranking.dominates(rival, kept, objectives, @goal.step) }
       }
     }
   }
 
   match @goal.aim {
     :comparison(_) => if @best() is some(best) { [best] } else { [] }
-    :objectives(objectives) => @batch.front(@earlier_front, objectives).map(shared => shared.value)
+    :objectives(objectives) =>
+      @batch.front(@earlier_front, objectives, @goal.step).map(shared => shared.value)
   }
 }
 
@@ -320,7 +323,9 @@ pub fn Optimiser.members(self, island: Size) -> [Scored<C, S>] {
   require island < @island_count()
 
   claim identical(result, @populations[island].members[..])
-  claim if @goal.aim is :objectives(objectives) { ranking.respects_dominance(result, objectives) }
+  claim if @goal.aim is :objectives(objectives) {
+    ranking.respects_dominance(result, objectives, @goal.step)
+  }
 
   @populations[island].members
 }
@@ -378,7 +383,7 @@ pub fn Optimiser.advance(edit self) fails Waiting uses nothing {
 
   @earlier_best = @best()
   if @goal.aim is :objectives(objectives) {
-    @earlier_front = @batch.front(@earlier_front, objectives)
+    @earlier_front = @batch.front(@earlier_front, objectives, @goal.step)
   }
 
   @generation = Size.of(@generation + 1) else counter_is_full()
@@ -471,6 +476,13 @@ pub spec fn Optimiser.objectives(self) -> [Objective<S>] {
   if @goal.aim is :objectives(objectives) { objectives } else { [] }
 }
 
+pub spec fn Optimiser.violation_step(self) -> ViolationStep? { @goal.step }
+
+// Where a violation ranks in this run, lowest first. Without a step, it's the violation itself.
+pub spec fn Optimiser.grade_of(self, violation: Violation) -> F64 {
+  grade.grade_of(violation, @goal.step)
+}
+
 pub spec fn Optimiser.prefers(self, a: S, b: S) -> Bool { @goal.puts_first(a, b) }
 
 // What `new` asks of a comparison.
@@ -492,7 +504,8 @@ pub spec fn Optimiser.has_counted(self, scored: Scored<C, S>) -> Bool {
 pub spec fn Optimiser.has_weighed(self, scored: Scored<C, S>) -> Bool {
   :objectives(objectives) = @goal.aim else return false
   goals.has_values(scored.score, objectives)
-    and (@batch.has_scored(scored) or tradeoffs.is_covered(scored, @earlier_front, objectives))
+    and (@batch.has_scored(scored)
+      or tradeoffs.is_covered(scored, @earlier_front, objectives, @goal.step))
 }
 
 // Whether this is a member of the island, or was born there and has been scored in this generation.

@@ -60,14 +60,20 @@ pub fn best_is_never_lost(
 
   spec start = old optimiser
   spec own_violation = start.pending()[at].violation
+  spec own_grade = start.grade_of(own_violation)
 
   claim succeeds == has_values(score, start.objectives())
   claim if succeeds {
     optimiser.best() is some(best)
-      and best.violation <= own_violation
-      and (best.violation < own_violation
+      and start.grade_of(best.violation) <= own_grade
+      and (start.grade_of(best.violation) < own_grade
         or start.prefers(best.score, score)
         or not start.prefers(score, best.score))
+  }
+
+  // Whatever the step, a feasible candidate is never given up for one that breaks a constraint.
+  claim if succeeds and own_violation == 0.0 {
+    optimiser.best() is some(best) and best.is_feasible()
   }
 
   entries = optimiser.pending()
@@ -92,11 +98,17 @@ pub fn no_trade_off_is_lost(
   proved require not optimiser.objectives().is_empty() and at < optimiser.waiting()
 
   spec objectives = (old optimiser).objectives()
+  spec step = (old optimiser).violation_step()
 
   claim succeeds == has_values(score, objectives)
   claim if succeeds and optimiser.front() returns front {
-    (any kept in front { covers(kept, result, objectives) })
-      and every kept in front { not dominates(result, kept, objectives) }
+    (any kept in front { covers(kept, result, objectives, step) })
+      and every kept in front { not dominates(result, kept, objectives, step) }
+  }
+
+  // Whatever the step, once one is feasible, nothing that breaks a constraint is on the front.
+  claim if succeeds and result.is_feasible() and optimiser.front() returns front {
+    every kept in front { kept.is_feasible() }
   }
 
   entries = optimiser.pending()
@@ -105,6 +117,7 @@ pub fn no_trade_off_is_lost(
   scored = Scored { id, island, candidate, violation, score }
   for call in calls {
     invariant optimiser.has_weighed(scored) and identical(optimiser.objectives(), objectives)
+    invariant identical(optimiser.violation_step(), step)
 
     make(edit optimiser, call)
   }
@@ -121,6 +134,7 @@ pub fn nothing_is_made_up(
   seed: i128,
   take constraints: List<Constraint<Text>>,
   take migration: genetic.Migration,
+  violation_step: genetic.ViolationStep?,
   steps: [Step],
 ) -> (Optimiser<Text, Int>, List<Scored<Text, Int>>) {
   claim if succeeds and result.0.best() is some(best) { result.1.has(best) }
@@ -135,9 +149,11 @@ pub fn nothing_is_made_up(
   }
 
   var optimiser = if objectives.is_empty() {
-    with_any_order(islands, wins, seed, constraints, migration)
+    with_any_order(islands, wins, seed, constraints, migration, violation_step)
   } else {
-    Optimiser<Text, Int>.with_objectives(islands, objectives, seed, constraints, migration)
+    Optimiser<Text, Int>.with_objectives(
+      islands, objectives, seed, constraints, migration, violation_step,
+    )
   }
 
   var log = List<Scored<Text, Int>>()
@@ -231,8 +247,16 @@ pub fn with_any_order(
   seed: i128,
   take constraints: List<Constraint<Text>>,
   take migration: genetic.Migration,
+  violation_step: genetic.ViolationStep?,
 ) -> Optimiser<Text, Int> {
-  Optimiser<Text, Int>.new(islands, is_listed(_, _, wins), seed, constraints, migration)
+  Optimiser<Text, Int>.new(
+    islands,
+    is_listed(_, _, wins),
+    seed,
+    constraints,
+    migration,
+    violation_step,
+  )
 }
 
 // A NaN would tie with every number, so this holds only because such a score is refused.

@@ -6,7 +6,7 @@
 import random { Rng }
 import ./constraint { Constraint, enforce, is_enforced }
 import ./goal { Goal, Objective, is_rankable }
-import ./grade { Violation }
+import ./grade { Violation, ViolationStep }
 import ./ranking { Id, Scored, is_among, is_as_good, is_transitive, outranks }
 import ./tradeoffs { Front, is_covered, is_on, undominated }
 
@@ -168,12 +168,13 @@ pub inline fn Batch.front<C: Owned + Copy, S: Owned + Copy + Equal>(
   self,
   earlier: Front<C, S>,
   objectives: [Objective<S>],
+  step: ViolationStep?,
 ) -> Front<C, S> {
   claim every kept in result { is_on(kept.value, earlier) or @has_scored(kept.value) }
   claim every scored: Scored<C, S> {
     if is_on(scored, earlier) or @has_scored(scored) {
-      is_covered(scored, result, objectives)
-        and every kept in result { not ranking.dominates(scored, kept.value, objectives) }
+      is_covered(scored, result, objectives, step)
+        and every kept in result { not ranking.dominates(scored, kept.value, objectives, step) }
     }
   }
 
@@ -186,7 +187,7 @@ pub inline fn Batch.front<C: Owned + Copy, S: Owned + Copy + Equal>(
     if slot is :scored(scored) { group.push(Frozen.of(scored)) }
   }
 
-  undominated(group, objectives)
+  undominated(group, objectives, step)
 }
 
 // What became of one island's candidates.

@@ -99,7 +99,7 @@ fn best_of<C: Owned + Copy, S: Owned + Copy + Equal>(
 
   claim result.size == min(count, given.size)
   claim every scored in result { is_among(scored, given) }
-  claim if goal.aim is :objectives(objectives) { respects_dominance(result, objectives) }
+  claim if goal.aim is :objectives(objectives) { respects_dominance(result, objectives, goal.step) }
   claim if is_consistent(goal) and are_rankable(given, goal) { follows_comparison(result, goal) }
   claim if is_consistent(goal) and are_rankable(given, goal) {
     every scored in given { is_as_good(result.first(), scored, goal) }
@@ -115,7 +115,7 @@ fn best_of<C: Owned + Copy, S: Owned + Copy + Equal>(
       group.shrink_to_fit()
       group
     }
-    :objectives(objectives) => best_in_layers(group, count, objectives)
+    :objectives(objectives) => best_in_layers(group, count, objectives, goal.step)
   }
 }
 

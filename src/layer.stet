@@ -7,7 +7,7 @@ import ./point {
 import ./spread { spread_out }
 import ./staircase { Staircase, Step, is_as_low }
 
-// Points of which none dominates another, so they all have the same violation. They're added in the
+// Points of which none dominates another, so they all have the same grade. They're added in the
 // front's order, which settles the first objective, and `stairs` has the next two.
 type Layer { points: List<Point> = [], stairs: Staircase = Staircase.new() }
   claim every member in @points { member.costs.size == @points[0].costs.size }
@@ -34,7 +34,7 @@ fn Layer.dominates(self, point: Point) -> Bool {
 
   last = @points.last() else return false
   proof if is_layer(@points) and can_follow(point, @points) { shortcuts_hold(@points, point) }
-  if last.violation != point.violation { return true }
+  if last.grade != point.grade { return true }
   if last.costs == point.costs or not @stairs.covers(step_of(point)) { return false }
 
   point.costs.size <= 3 or @points.any(member => dominates(member, point))
@@ -255,12 +255,12 @@ proof fn shortcuts_hold(points: [Point], point: Point) {
 
   spec last = points[points.size - 1]
 
-  claim if last.violation != point.violation { beats(last, point) }
-  claim if last.violation == point.violation and last.costs == point.costs {
+  claim if last.grade != point.grade { beats(last, point) }
+  claim if last.grade == point.grade and last.costs == point.costs {
     not is_dominated(point, points)
   }
 
-  claim if last.violation == point.violation and last.costs != point.costs {
+  claim if last.grade == point.grade and last.costs != point.costs {
     every other in points {
       (not beats(other, point) or is_as_low(step_of(other), step_of(point)))
         and (point.costs.size > 3
@@ -269,7 +269,7 @@ proof fn shortcuts_hold(points: [Point], point: Point) {
     }
   }
 
-  prove if last.violation == point.violation and last.costs != point.costs {
+  prove if last.grade == point.grade and last.costs != point.costs {
     every other in points { not covers(point, other) }
   } by {
     order_is_total(last, point)

@@ -1,7 +1,7 @@
 import ./staircase { Cost }
 
 fn feasible(rows: [List<Cost>]) -> List<Point> {
-  List.filled_by(rows.size, at => Point { at, violation: 0.0, costs: rows[at] })
+  List.filled_by(rows.size, at => Point { at, grade: 0.0, costs: rows[at] })
 }
 
 fn front_positions(rows: List<List<Cost>>) -> List<Int> {
@@ -26,17 +26,15 @@ const costs: List<Cost> = [-F64.infinity(), -1.0, -0.0, 0.0, 2.5, F64.infinity()
 fn points_from(rows: [Row], width: Width) -> List<Point> {
   List.filled_by(rows.size, at => Point {
     at,
-    violation: if rows[at].is_feasible { 0.0 } else { 1.0 },
+    grade: if rows[at].is_feasible { 0.0 } else { 1.0 },
     costs: rows[at].levels[..width].map(level => costs[level]),
   })
 }
 
 fn plainly_dominates(a: Point, b: Point) -> Bool {
   pairs = List.filled_by(a.costs.size, at => (a.costs[at], b.costs[at]))
-  a.violation < b.violation
-    or (a.violation == b.violation
-      and pairs.all(((x, y)) => x <= y)
-      and pairs.any(((x, y)) => x < y))
+  a.grade < b.grade
+    or (a.grade == b.grade and pairs.all(((x, y)) => x <= y) and pairs.any(((x, y)) => x < y))
 }
 
 fn undominated(points: [Point]) -> List<Point> {

@@ -1,18 +1,18 @@
 // What objectives see of a scored candidate, and how two such points compare.
 
-import ./grade { Violation }
+import ./grade { Grade }
 import ./staircase { Cost }
 
 // `at` is the candidate's position in the group that's being ranked. It has a cost for each
 // objective.
-pub data Point { at: Size, violation: Violation, costs: List<Cost> }
+pub data Point { at: Size, grade: Grade, costs: List<Cost> }
 
 pub fn dominates(a: Point, b: Point) -> Bool {
   require a.costs.size == b.costs.size
 
   claim result == beats(a, b)
 
-  if a.violation != b.violation { return a.violation < b.violation }
+  if a.grade != b.grade { return a.grade < b.grade }
 
   for objective, cost in a.costs {
     if cost > b.costs[objective] { return false }
@@ -27,7 +27,7 @@ fn precedes(a: Point, b: Point) -> Bool {
 
   claim result == is_before(a, b)
 
-  if a.violation != b.violation { return a.violation < b.violation }
+  if a.grade != b.grade { return a.grade < b.grade }
 
   for objective, cost in a.costs {
     if cost != b.costs[objective] { return cost < b.costs[objective] }
@@ -62,8 +62,8 @@ pub fn are_alike(points: [Point]) -> Bool {
 
 // Whether `a` dominates or equals `b`.
 pub spec fn covers(a: Point, b: Point) -> Bool {
-  a.violation < b.violation
-    or (a.violation == b.violation
+  a.grade < b.grade
+    or (a.grade == b.grade
       and a.costs.size == b.costs.size
       and every at in 0..a.costs.size { a.costs[at] <= b.costs[at] })
 }
@@ -71,8 +71,8 @@ pub spec fn covers(a: Point, b: Point) -> Bool {
 pub spec fn beats(a: Point, b: Point) -> Bool { covers(a, b) and not covers(b, a) }
 
 pub spec fn is_before(a: Point, b: Point) -> Bool {
-  a.violation < b.violation
-    or (a.violation == b.violation and any at in 0..min(a.costs.size, b.costs.size) {
+  a.grade < b.grade
+    or (a.grade == b.grade and any at in 0..min(a.costs.size, b.costs.size) {
       a.costs[at] < b.costs[at] and every earlier in 0..at { a.costs[earlier] == b.costs[earlier] }
     })
 }
@@ -94,7 +94,7 @@ pub spec fn are_among(few: [Point], points: [Point]) -> Bool {
 pub proof fn order_is_total(a: Point, b: Point) {
   require a.costs.size == b.costs.size
 
-  claim is_before(a, b) or is_before(b, a) or (a.violation == b.violation and a.costs == b.costs)
+  claim is_before(a, b) or is_before(b, a) or (a.grade == b.grade and a.costs == b.costs)
   claim not (is_before(a, b) and is_before(b, a))
   claim if covers(a, b) { not is_before(b, a) }
   claim if beats(a, b) { is_before(a, b) }

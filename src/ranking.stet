@@ -124,9 +124,10 @@ pub spec fn covers<C: Owned, S: Owned>(
   a: Scored<C, S>,
   b: Scored<C, S>,
   objectives: [Objective<S>],
+  step: ViolationStep?,
 ) -> Bool {
-  a.violation < b.violation
-    or (a.violation == b.violation
+  violates_less(a, b, step)
+    or (violates_equally(a, b, step)
       and every objective in objectives { not objective.favours(b.score, a.score) })
 }
 
@@ -134,9 +135,10 @@ pub spec fn dominates<C: Owned, S: Owned>(
   a: Scored<C, S>,
   b: Scored<C, S>,
   objectives: [Objective<S>],
+  step: ViolationStep?,
 ) -> Bool {
-  covers(a, b, objectives)
-    and (a.violation < b.violation
+  covers(a, b, objectives, step)
+    and (violates_less(a, b, step)
       or any objective in objectives { objective.favours(a.score, b.score) })
 }
 
@@ -144,16 +146,21 @@ pub spec fn dominates<C: Owned, S: Owned>(
 pub spec fn respects_dominance<C: Owned, S: Owned>(
   ranked: [Scored<C, S>],
   objectives: [Objective<S>],
+  step: ViolationStep?,
 ) -> Bool {
   every later in 0..ranked.size {
-    every earlier in 0..later { not dominates(ranked[later], ranked[earlier], objectives) }
+    every earlier in 0..later {
+      not dominates(ranked[later], ranked[earlier], objectives, step)
+    }
   }
 }
 
 // What's always true of an island's members.
 pub spec fn are_sound<C: Owned, S: Owned + Equal>(members: [Scored<C, S>], goal: Goal<S>) -> Bool {
   are_rankable(members, goal)
-    and if goal.aim is :objectives(objectives) { respects_dominance(members, objectives) }
+    and if goal.aim is :objectives(objectives) {
+      respects_dominance(members, objectives, goal.step)
+    }
 }
 
 // Whether the members are in order, if the goal is a comparison. Layers have an order of their own.

@@ -16,7 +16,7 @@ expect room_around([0.0, F64.from_bits(1), F64.from_bits(4)], 0) == 0.25
 // Takes a layer in the front's order, and returns its positions in the island's.
 fn order_of(rows: [List<Int>]) -> List<Int> {
   layer = List.filled_by(rows.size, at => {
-    Point { at, violation: 0.0, costs: rows[at].map(n => Cost(F64(n))) }
+    Point { at, grade: 0.0, costs: rows[at].map(n => Cost(F64(n))) }
   })
 
   spread_out(layer).map(point => Int(point.at))

@@ -2,9 +2,12 @@
 // aren't worked out again for every pair that's compared.
 
 import ./goal { Goal, Objective, can_value, leads_on }
+import ./grade { ViolationStep, grade_of }
 import ./layer { front_of, in_layers }
 import ./point as geometry { Point }
-import ./ranking { Scored, covers, dominates, is_among, respects_dominance }
+import ./ranking {
+  Scored, covers, dominates, is_among, respects_dominance, violates_equally, violates_less,
+}
 import ./staircase { Cost }
 
 // Whether each objective, if there are any, makes a number of each of these scores.
@@ -17,11 +20,12 @@ inline fn point_of<C: Owned, S: Owned>(
   scored: Scored<C, S>,
   at: Size,
   objectives: [Objective<S>],
+  step: ViolationStep?,
 ) -> Point {
-  claim result.at == at and stands_for(result, scored, objectives)
+  claim result.at == at and stands_for(result, scored, objectives, step)
 
   costs = objectives.map(objective => Cost(objective.cost_of(scored.score)))
-  Point { at, violation: scored.violation, costs }
+  Point { at, grade: grade_of(scored.violation, step), costs }
 }
 
 // Returns the first `count` of the group, in an island's order.
@@ -29,26 +33,27 @@ pub fn best_in_layers<C: Owned + Copy, S: Owned + Copy>(
   group: [Scored<C, S>],
   count: Size,
   objectives: [Objective<S>],
+  step: ViolationStep?,
 ) -> List<Scored<C, S>> {
   require group.all(scored => can_value(scored.score, objectives))
 
   claim result.size == min(count, group.size)
   claim every member in result { is_among(member, group) }
-  claim respects_dominance(result, objectives)
+  claim respects_dominance(result, objectives, step)
   claim if count > 0 {
-    every scored in group { not is_ahead_of(scored, result[0], objectives) }
+    every scored in group { not is_ahead_of(scored, result[0], objectives, step) }
   }
 
-  points = List.filled_by(group.size, at => point_of(group[at], at, objectives))
+  points = List.filled_by(group.size, at => point_of(group[at], at, objectives, step))
   spec all = points
   ranked = in_layers(points)
   prove every point in ranked {
-    point.at < group.size and stands_for(point, group[point.at], objectives)
+    point.at < group.size and stands_for(point, group[point.at], objectives, step)
   }
 
   prove every later in 0..ranked.size {
     every earlier in 0..later {
-      not dominates(group[ranked[later].at], group[ranked[earlier].at], objectives)
+      not dominates(group[ranked[later].at], group[ranked[earlier].at], objectives, step)
     }
   } by {
     points_compare_alike(
@@ -57,13 +62,14 @@ pub fn best_in_layers<C: Owned + Copy, S: Owned + Copy>(
       group[ranked[later].at],
       group[ranked[earlier].at],
       objectives,
+      step,
     )
   }
 
   prove every at in 0..group.size {
-    not is_ahead_of(group[at], group[ranked[0].at], objectives)
+    not is_ahead_of(group[at], group[ranked[0].at], objectives, step)
   } by {
-    points_compare_alike(all[at], ranked[0], group[at], group[ranked[0].at], objectives)
+    points_compare_alike(all[at], ranked[0], group[at], group[ranked[0].at], objectives, step)
   }
 
   ranked.first_items(count).map(point => group[point.at])
@@ -77,31 +83,32 @@ pub type Front<C: Owned, S: Owned> = List<Frozen<Scored<C, S>>>
 pub fn undominated<C: Owned, S: Owned>(
   group: Front<C, S>,
   objectives: [Objective<S>],
+  step: ViolationStep?,
 ) -> Front<C, S> {
   require group.all(shared => can_value(shared.score, objectives))
 
   claim every kept in result { is_on(kept.value, group) }
-  claim every shared in group { is_covered(shared.value, result, objectives) }
+  claim every shared in group { is_covered(shared.value, result, objectives, step) }
   claim every shared in group {
-    every kept in result { not dominates(shared.value, kept.value, objectives) }
+    every kept in result { not dominates(shared.value, kept.value, objectives, step) }
   }
 
-  points = List.filled_by(group.size, at => point_of(group[at].value, at, objectives))
+  points = List.filled_by(group.size, at => point_of(group[at].value, at, objectives, step))
   spec all = points
   front = front_of(points)
   prove every point in front {
-    point.at < group.size and stands_for(point, group[point.at].value, objectives)
+    point.at < group.size and stands_for(point, group[point.at].value, objectives, step)
   }
 
   prove every at in 0..group.size {
     every kept in front {
-      not dominates(group[at].value, group[kept.at].value, objectives)
+      not dominates(group[at].value, group[kept.at].value, objectives, step)
         and (not geometry.covers(kept, all[at])
-          or covers(group[kept.at].value, group[at].value, objectives))
+          or covers(group[kept.at].value, group[at].value, objectives, step))
     }
   } by {
-    points_compare_alike(all[at], kept, group[at].value, group[kept.at].value, objectives)
-    points_compare_alike(kept, all[at], group[kept.at].value, group[at].value, objectives)
+    points_compare_alike(all[at], kept, group[at].value, group[kept.at].value, objectives, step)
+    points_compare_alike(kept, all[at], group[kept.at].value, group[at].value, objectives, step)
   }
 
   front.map(point => group[point.at])
@@ -115,8 +122,9 @@ pub spec fn is_covered<C: Owned, S: Owned>(
   scored: Scored<C, S>,
   front: Front<C, S>,
   objectives: [Objective<S>],
+  step: ViolationStep?,
 ) -> Bool {
-  any kept in front { covers(kept.value, scored, objectives) }
+  any kept in front { covers(kept.value, scored, objectives, step) }
 }
 
 // Whether `a` comes before `b` in the front's order.
@@ -124,17 +132,19 @@ pub spec fn is_ahead_of<C: Owned, S: Owned>(
   a: Scored<C, S>,
   b: Scored<C, S>,
   objectives: [Objective<S>],
+  step: ViolationStep?,
 ) -> Bool {
-  a.violation < b.violation
-    or (a.violation == b.violation and leads_on(objectives, a.score, b.score))
+  violates_less(a, b, step)
+    or (violates_equally(a, b, step) and leads_on(objectives, a.score, b.score))
 }
 
 spec fn stands_for<C: Owned, S: Owned>(
   point: Point,
   scored: Scored<C, S>,
   objectives: [Objective<S>],
+  step: ViolationStep?,
 ) -> Bool {
-  point.violation == scored.violation
+  point.grade == grade_of(scored.violation, step)
     and point.costs.size == objectives.size
     and every at in 0..objectives.size {
       point.costs[at]
@@ -152,10 +162,11 @@ proof fn points_compare_alike<C: Owned, S: Owned>(
   a: Scored<C, S>,
   b: Scored<C, S>,
   objectives: [Objective<S>],
+  step: ViolationStep?,
 ) {
-  require stands_for(p, a, objectives) and stands_for(q, b, objectives)
+  require stands_for(p, a, objectives, step) and stands_for(q, b, objectives, step)
 
-  claim geometry.covers(p, q) == covers(a, b, objectives)
-  claim geometry.beats(p, q) == dominates(a, b, objectives)
-  claim geometry.is_before(p, q) == is_ahead_of(a, b, objectives)
+  claim geometry.covers(p, q) == covers(a, b, objectives, step)
+  claim geometry.beats(p, q) == dominates(a, b, objectives, step)
+  claim geometry.is_before(p, q) == is_ahead_of(a, b, objectives, step)
 }

@@ -14,7 +14,9 @@ fn step_up(edit number: Int, edit _rng: Rng) { number += 1 }
 fn start() -> Run {
   claim succeeds
   claim if succeeds { result.has_consistent_order() and result.obeys_constraints() }
-  claim if succeeds { result.island_count() == 1 }
+  claim if succeeds {
+    result.island_count() == 1 and result.violation_step() is none
+  }
 
   island = Island<Int> { starters: [1, 2, 3], operator: :mutation(step_up) }
   Run.with_objectives([island], [:lower(item(_, 0)), :higher(item(_, 1))], seed: 1)
@@ -48,6 +50,7 @@ fn score_pending(edit run: Run) {
 fn advance(edit run: Run) {
   claim fails == ((old run).waiting() > 0)
   claim if succeeds { run.waiting() > 0 }
+  claim identical(run.violation_step(), (old run).violation_step())
   claim if (old run).obeys_constraints() { run.obeys_constraints() }
   claim every scored: Member {
     if (old run).has_weighed(scored) { run.has_weighed(scored) }
@@ -59,7 +62,9 @@ fn advance(edit run: Run) {
 fn best(run: Run) -> Member? {
   claim every rival: Member {
     if run.has_transitive_order() and run.has_counted(rival) {
-      result is some(found) and found.violation <= rival.violation
+      result is some(found)
+        and run.grade_of(found.violation) <= run.grade_of(rival.violation)
+        and (run.violation_step() is not none or found.violation <= rival.violation)
     }
   }
 
@@ -78,14 +83,16 @@ fn front(run: Run) -> List<Member> {
 
 fn members(run: Run) -> [Member] {
   claim if not run.objectives().is_empty() {
-    every member in result { result[0].violation <= member.violation }
+    every member in result {
+      run.grade_of(result[0].violation) <= run.grade_of(member.violation)
+    }
   }
 
   run.members(0)
 }
 
 spec fn is_no_worse(a: Member, b: Member, run: Run) -> Bool {
-  a.violation < b.violation
+  run.grade_of(a.violation) < run.grade_of(b.violation)
     or every objective in run.objectives() { not objective.favours(b.score, a.score) }
 }
 

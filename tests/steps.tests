@@ -1,6 +1,6 @@
 // Small runs with a step for violations, whose outcomes were worked out by hand.
 
-import genetic { Constraint, Island, Migration, Optimiser, Rng, Scored, ViolationStep }
+import genetic { Constraint, Island, Migration, Objective, Optimiser, Rng, Scored, ViolationStep }
 import sim
 import tasks
 
@@ -116,6 +116,52 @@ test "a step has to be finite and above 0" {
   sim.allow_panics(1)
   expect tasks.isolated(() => {
     Run<Int>.new([island_of([(1.0, 1)])], genetic.lower_is_better, 1, violation_step: step)
+      .waiting()
+  }) fails tasks.StopReport { .. }
+}
+
+type Pair = (Int, Int)
+
+fn first(pair: Pair) -> F64 { F64(pair.0) }
+fn second(pair: Pair) -> F64 { F64(pair.1) }
+
+const both_lower: List<Objective<Pair>> = [:lower(first), :lower(second)]
+
+fn start_with_objectives(islands: [Island<Trial<Pair>>], step: ViolationStep?) -> Run<Pair> {
+  Run<Pair>.with_objectives(islands, both_lower, 1, measures<Pair>(), every_generation, step)
+}
+
+test "objectives decide between violations of the same number of steps" {
+  island = island_of([(2.1, (1, 9)), (1.9, (5, 5)), (2.4, (9, 1)), (1.6, (6, 6)), (2.6, (0, 0))])
+  var run = start_with_objectives([island], 1.0), exact = start_with_objectives([island], none)
+  run.score_pending(trial => trial.score)
+  expect ids(run.front()) == [0, 1, 2] and run.best()?.id == 0
+  run.advance()
+  expect ids(run.front()) == [0, 1, 2] and ids(run.members(0)) == [0, 2, 1, 3, 4]
+  expect run.front().map(kept => kept.violation) == [2.1, 1.9, 2.4]
+
+  end_generation(edit exact)
+  expect ids(exact.front()) == [3]
+}
+
+test "a feasible candidate dominates one whose violation rounds to no steps" {
+  var run = start_with_objectives([island_of([(0.1, (1, 1)), (0.4, (0, 0)), (0.0, (9, 9))])], 1.0)
+  end_generation(edit run)
+  expect ids(run.front()) == [2] and ids(run.members(0)) == [2, 1, 0]
+}
+
+test "very large violations stay in order with objectives too" {
+  island = island_of([(2e300, (2, 2)), (F64.infinity(), (1, 1)), (1e300, (3, 3))])
+  var run = start_with_objectives([island], 1e-300)
+  end_generation(edit run)
+  expect ids(run.front()) == [2] and ids(run.members(0)) == [2, 0, 1]
+}
+
+test "a run with objectives refuses the same steps" {
+  step = each(0.0, -1.0, F64.infinity(), F64.nan())
+  sim.allow_panics(1)
+  expect tasks.isolated(() => {
+    Run<Pair>.with_objectives([island_of([(1.0, (1, 1))])], both_lower, 1, violation_step: step)
       .waiting()
   }) fails tasks.StopReport { .. }
 }
