@@ -21,7 +21,15 @@ type Starters = List<i8> where 1 <= it.size <= 5
 data IslandPlan { starters: Starters, size: Few, children: Few, elites: Few? }
 type IslandPlans = List<IslandPlan> where 1 <= it.size <= 3
 type PatternPlan = ring | all_to_all | random | routes(List<(Few, Few)>)
-data Plan { islands: IslandPlans, pattern: PatternPlan, interval: Few, migrants: Few, seed: Int }
+
+data Plan {
+  islands: IslandPlans,
+  pattern: PatternPlan,
+  interval: Few,
+  migrants: Few,
+  seed: Int,
+  step: Few? = none,
+}
 
 // These may repeat a route, or lead from an island to itself.
 fn routes_within(listed: [(Few, Few)], count: Int) -> List<Route> {
@@ -52,11 +60,15 @@ fn settings_of(plan: Plan) -> (List<Island<Int>>, Migration) {
   (islands, migration)
 }
 
+fn step_of(plan: Plan) -> genetic.ViolationStep? {
+  plan.step.map(size => genetic.ViolationStep(F64(size)))
+}
+
 const constraints: List<Constraint<Int>> = [:measure(excess_over_twenty), :repair(make_even)]
 
 fn start(plan: Plan, take is_better: fn(Int, Int) -> Bool) -> Optimiser<Int, Int> {
   (islands, migration) = settings_of(plan)
-  Optimiser<Int, Int>.new(islands, is_better, plan.seed, constraints, migration)
+  Optimiser<Int, Int>.new(islands, is_better, plan.seed, constraints, migration, step_of(plan))
 }
 
 // The scores are noisy and have many ties, and a quarter of the candidates fail.
@@ -97,7 +109,14 @@ fn start_with_aims(plan: Plan, aims: [Aim]) -> Optimiser<Int, Int> {
     Objective<Int>.lower(value_in(_, aim))
   })
 
-  Optimiser<Int, Int>.with_objectives(islands, objectives, plan.seed, constraints, migration)
+  Optimiser<Int, Int>.with_objectives(
+    islands,
+    objectives,
+    plan.seed,
+    constraints,
+    migration,
+    step_of(plan),
+  )
 }
 
 type Kind = consistent | circular | objectives
@@ -139,6 +158,27 @@ test "shuffled, repeated and stray scores give the same run as orderly ones" (
   }
 }
 
+// The models rank these stand-ins. With a step, an infeasible one's violation is 1 more than its
+// number of steps, so that it's never 0. Violations here are whole numbers.
+fn rounded(scored: Scored<Int, Int>, plan: Plan) -> Scored<Int, Int> {
+  step = plan.step else return scored
+  if scored.is_feasible() { return scored }
+
+  amount = scored.violation.to_int() else panic("it's a small number")
+  steps = amount / step + if 2 * (amount % step) >= step { 1 } else { 0 }
+  Scored { ..scored, violation: F64(1 + steps) }
+}
+
+// Also checks that each of the group is shown with the violation that was measured.
+fn all_rounded(group: [Scored<Int, Int>], plan: Plan) -> List<Scored<Int, Int>> {
+  expect group.all(scored => scored.violation == max(excess_over_twenty(scored.candidate), 0.0))
+  group.map(scored => rounded(scored, plan))
+}
+
+fn rounded_best(optimiser: Optimiser<Int, Int>, plan: Plan) -> Scored<Int, Int>? {
+  all_rounded([try optimiser.best()], plan)[0]
+}
+
 // The model's ranking, in which the lowest key is the best.
 fn key(scored: Scored<Int, Int>) -> (Bool, F64, Int) {
   (scored.violation > 0.0, scored.violation, scored.score)
@@ -156,15 +196,19 @@ test "the best is always the best in a log of every score" (plan: Plan, seed: In
 
       outcome = score_of(entry, plan.seed)
       answer(edit optimiser, id, outcome)
-      if outcome is some(score) { log.push(Scored { id, island, candidate, violation, score }) }
-      expect optimiser.best() == log.sorted_by(scored => (key(scored), scored.id)).first()
+      if outcome is some(score) {
+        log.push(rounded(Scored { id, island, candidate, violation, score }, plan))
+      }
+
+      expect rounded_best(optimiser, plan)
+        == log.sorted_by(scored => (key(scored), scored.id)).first()
     }
 
     optimiser.advance()
 
     // No island has lost ground, and each holds only candidates that were really scored, once each.
     for at, island in plan.islands {
-      members = optimiser.members(at)
+      members = all_rounded(optimiser.members(at), plan)
       expect members.size <= island.size
         and members.is_sorted_by(key)
         and members.all(member => log.has(member))
@@ -317,7 +361,7 @@ fn compare_with_model(edit optimiser: Optimiser<Int, Int>, plan: Plan, judge: Ju
       outcome = score_of(entry, plan.seed)
       answer(edit optimiser, id, outcome)
       if outcome is some(score) {
-        born[island].push(Scored { id, island, candidate, violation, score })
+        born[island].push(rounded(Scored { id, island, candidate, violation, score }, plan))
       }
     }
 
@@ -328,7 +372,7 @@ fn compare_with_model(edit optimiser: Optimiser<Int, Int>, plan: Plan, judge: Ju
       expect optimiser.pending().count(entry => entry.island == at) == island.children
     }
 
-    actual = List.filled_by(model.size, at => copy optimiser.members(at))
+    actual = List.filled_by(model.size, at => all_rounded(optimiser.members(at), plan))
     if generation % plan.interval == 0 {
       ways = possible_routes(plan.pattern, model.size)
       expect ways.any(routes => migrated(plan, model, routes, judge) == actual)
@@ -339,7 +383,7 @@ fn compare_with_model(edit optimiser: Optimiser<Int, Int>, plan: Plan, judge: Ju
 
     // Whatever the model says, an island leads with one that's as good as any that it has bred.
     expect log.all(scored => judge.key(actual[scored.island][0]) <= judge.key(scored))
-    expect optimiser.best() == log.min_by(scored => (judge.key(scored), scored.id))
+    expect rounded_best(optimiser, plan) == log.min_by(scored => (judge.key(scored), scored.id))
   }
 }
 
@@ -368,9 +412,13 @@ test "the front is always that of a log of every score" (plan: Plan, aims: Aims,
       Entry { id, island, candidate, violation } = entry
       outcome = score_of(entry, plan.seed)
       answer(edit optimiser, id, outcome)
-      if outcome is some(score) { log.push(Scored { id, island, candidate, violation, score }) }
+      if outcome is some(score) {
+        log.push(rounded(Scored { id, island, candidate, violation, score }, plan))
+      }
+
       expected = without_repeats(undominated(log.sorted_by(scored => scored.id), aims), aims)
-      expect optimiser.front() == expected and optimiser.best() == expected.first()
+      expect all_rounded(optimiser.front(), plan) == expected
+        and rounded_best(optimiser, plan) == expected.first()
     }
 
     optimiser.advance()
