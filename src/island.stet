@@ -107,7 +107,13 @@ fn best_of<C: Owned + Copy, S: Owned + Copy + Equal>(
 
   match goal.aim {
     :comparison(is_better) => {
-      group.sort_with((a, b) => outranks(a, b, goal.step, is_better))
+      // A run with no step has a sort of its own, so that it doesn't look for one at every pair.
+      if goal.step is none {
+        group.sort_with((a, b) => outranks(a, b, none, is_better))
+      } else {
+        group.sort_with((a, b) => outranks(a, b, goal.step, is_better))
+      }
+
       prove if is_consistent(goal) and are_rankable(given, goal) { is_best_first(group, goal) }
       group.truncate(count)
 

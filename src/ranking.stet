@@ -28,8 +28,10 @@ pub fn outranks<C: Owned, S: Owned>(
   claim if a.is_feasible() and not b.is_feasible() { result }
   claim if b.is_feasible() and not a.is_feasible() { not result }
 
-  // Most candidates of most runs are feasible, and then there's no need to look at the step.
   if a.violation != b.violation {
+    // Grades would give the same answer, but more slowly.
+    if step is none { return a.violation < b.violation }
+
     (grade, other_grade) = (grade_of(a.violation, step), grade_of(b.violation, step))
     if grade != other_grade { return grade < other_grade }
   }
