@@ -106,15 +106,8 @@ fn best_of<C: Owned + Copy, S: Owned + Copy + Equal>(
   }
 
   match goal.aim {
-    :comparison(is_better) => {
-      // A run with no step has a sort of its own, so that it doesn't look for one at every pair.
-      if goal.step is none {
-        group.sort_with((a, b) => outranks(a, b, none, is_better))
-      } else {
-        group.sort_with((a, b) => outranks(a, b, goal.step, is_better))
-      }
-
-      prove if is_consistent(goal) and are_rankable(given, goal) { is_best_first(group, goal) }
+    :comparison(_) => {
+      sort_best_first(edit group, goal)
       group.truncate(count)
 
       // Otherwise every island would keep room for a migrant from every other.
@@ -122,6 +115,40 @@ fn best_of<C: Owned + Copy, S: Owned + Copy + Equal>(
       group
     }
     :objectives(objectives) => best_in_layers(group, count, objectives, goal.step)
+  }
+}
+
+fn sort_best_first<C: Owned, S: Owned + Equal>(edit group: List<Scored<C, S>>, goal: Goal<S>) {
+  require goal.aim is :comparison(_)
+
+  spec given = old group
+
+  claim group.size == given.size
+  claim every scored in group { is_among(scored, given) }
+  claim every scored in given { is_among(scored, group) }
+  claim if is_consistent(goal) and are_rankable(given, goal) { is_best_first(group, goal) }
+
+  :comparison(is_better) = goal.aim else panic("objectives rank in layers")
+
+  spec is_orderly = is_consistent(goal) and are_rankable(given, goal)
+
+  // A run with no step has a sort of its own, so that it doesn't look for one at every pair.
+  if goal.step is none {
+    prove if is_orderly {
+      is_strict_weak_order(group, (a, b) => outranks(a, b, none, is_better))
+    }
+
+    group.sort_with((a, b) => outranks(a, b, none, is_better))
+    prove if is_orderly { group.sorted((a, b) => outranks(a, b, none, is_better)) }
+    prove if is_orderly { is_best_first(group, goal) }
+  } else {
+    prove if is_orderly {
+      is_strict_weak_order(group, (a, b) => outranks(a, b, goal.step, is_better))
+    }
+
+    group.sort_with((a, b) => outranks(a, b, goal.step, is_better))
+    prove if is_orderly { group.sorted((a, b) => outranks(a, b, goal.step, is_better)) }
+    prove if is_orderly { is_best_first(group, goal) }
   }
 }
 

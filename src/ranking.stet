@@ -28,10 +28,10 @@ pub fn outranks<C: Owned, S: Owned>(
   claim if a.is_feasible() and not b.is_feasible() { result }
   claim if b.is_feasible() and not a.is_feasible() { not result }
 
-  if a.violation != b.violation {
+  if step is none {
     // Grades would give the same answer, but more slowly.
-    if step is none { return a.violation < b.violation }
-
+    if a.violation != b.violation { return a.violation < b.violation }
+  } else {
     (grade, other_grade) = (grade_of(a.violation, step), grade_of(b.violation, step))
     if grade != other_grade { return grade < other_grade }
   }
