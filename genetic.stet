@@ -313,8 +313,11 @@ pub fn Optimiser.front(self) -> List<Scored<C, S>> {
 
   match @goal.aim {
     :comparison(_) => if @best() is some(best) { [best] } else { [] }
-    :objectives(objectives) =>
-      @batch.front(@earlier_front, objectives, @goal.step).map(shared => shared.value)
+    :objectives(objectives) => {
+      front = @batch.front(@earlier_front, objectives, @goal.step)
+      proof tradeoffs.cover_carries_over(@earlier_front, front, objectives, @goal.step)
+      front.map(shared => shared.value)
+    }
   }
 }
 

@@ -4,6 +4,7 @@ import ./genetic { Constraint, Entry, Id, Objective, Operator, Optimiser, Rng, S
 import ./src/choices
 import ./src/constraint { enforce, is_met }
 import ./src/goal { has_values }
+import ./src/grade { feasible_comes_first }
 import ./src/ranking { covers, dominates }
 import ./src/selection
 
@@ -74,6 +75,8 @@ pub fn best_is_never_lost(
   // Whatever the step, a feasible candidate is never given up for one that breaks a constraint.
   claim if succeeds and own_violation == 0.0 {
     optimiser.best() is some(best) and best.is_feasible()
+  } by {
+    feasible_comes_first(start.violation_step())
   }
 
   entries = optimiser.pending()
@@ -109,6 +112,8 @@ pub fn no_trade_off_is_lost(
   // Whatever the step, once one is feasible, nothing that breaks a constraint is on the front.
   claim if succeeds and result.is_feasible() and optimiser.front() returns front {
     every kept in front { kept.is_feasible() }
+  } by {
+    feasible_comes_first(step)
   }
 
   entries = optimiser.pending()

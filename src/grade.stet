@@ -25,7 +25,14 @@ pub fn grade_of(violation: Violation, step: ViolationStep?) -> Grade {
   if steps < too_many_steps { steps - too_many_steps } else { violation }
 }
 
-pub proof fn extremes_keep_their_places(a: Violation, b: Violation, step: ViolationStep?) {
-  claim if a == 0.0 and b > 0.0 { grade_of(a, step) < grade_of(b, step) }
+pub proof fn feasible_comes_first(step: ViolationStep?) {
+  claim every a: Violation {
+    every b: Violation {
+      if a == 0.0 and b > 0.0 { grade_of(a, step) < grade_of(b, step) }
+    }
+  }
+}
+
+pub proof fn infinite_comes_last(a: Violation, b: Violation, step: ViolationStep?) {
   claim if a.is_finite() and not b.is_finite() { grade_of(a, step) < grade_of(b, step) }
 }

@@ -1,7 +1,7 @@
 // Ranks scored candidates by objectives. The work is done on their points, so that objectives
 // aren't worked out again for every pair that's compared.
 
-import ./goal { Goal, Objective, can_value, leads_on }
+import ./goal { Goal, Objective, can_value, has_values, leads_on }
 import ./grade { ViolationStep, grade_of }
 import ./layer { front_of, in_layers }
 import ./point as geometry { Point }
@@ -169,4 +169,25 @@ proof fn points_compare_alike<C: Owned, S: Owned>(
   claim geometry.covers(p, q) == covers(a, b, objectives, step)
   claim geometry.beats(p, q) == dominates(a, b, objectives, step)
   claim geometry.is_before(p, q) == is_ahead_of(a, b, objectives, step)
+}
+
+// A front that takes account of an earlier one also takes account of all that it covered.
+pub proof fn cover_carries_over<C: Owned, S: Owned>(
+  earlier: Front<C, S>,
+  front: Front<C, S>,
+  objectives: [Objective<S>],
+  step: ViolationStep?,
+) {
+  require every shared in earlier {
+    has_values(shared.score, objectives)
+      and is_covered(shared.value, front, objectives, step)
+      and every kept in front { not dominates(shared.value, kept.value, objectives, step) }
+  }
+
+  claim every rival: Scored<C, S> {
+    if has_values(rival.score, objectives) and is_covered(rival, earlier, objectives, step) {
+      is_covered(rival, front, objectives, step)
+        and every kept in front { not dominates(rival, kept.value, objectives, step) }
+    }
+  }
 }
