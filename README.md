@@ -48,8 +48,8 @@ fn main() {
 
 | Call | What it does |
 |-|-|
-| `Optimiser.new(islands, is_better, seed, constraints, migration)` | Makes generation 0 from the starters. The last two arguments are optional. |
-| `Optimiser.with_objectives(islands, objectives, seed, constraints, migration)` | The same, with objectives in place of a comparison. An empty list fails with `NoObjectives`. |
+| `Optimiser.new(islands, is_better, seed, constraints, migration, violation_step)` | Makes generation 0 from the starters. The last three arguments are optional. |
+| `Optimiser.with_objectives(islands, objectives, seed, constraints, migration, violation_step)` | The same, with objectives in place of a comparison. An empty list fails with `NoObjectives`. |
 | `pending()`, `waiting()` | The candidates that still need an answer, and how many there are. Each has an `id`, an `island`, the `candidate` and its `violation`. |
 | `score(id, score)`, `mark_failed(id)` | Answers for one candidate. It fails with `:unknown`, `:repeated` or `:not_a_number`, and then changes nothing. |
 | `score_pending(evaluate)` | Answers for all of them with one function, which returns none for a failure. It stops at a NaN, with `:not_a_number`, and the rest stay pending. |
@@ -58,7 +58,7 @@ fn main() {
 | `front()` | The best trade-offs so far. It copies them all, and reads the batch too. With a comparison, it's the best alone. |
 | `generation`, `island_count()`, `members(island)` | Where the run has got to. An island's members come best first. |
 
-A score can be of any type that has `==`. The smaller violation ranks higher, so feasible candidates come first, and scores decide between equal violations.
+A score can be of any type that has `==`. The smaller violation ranks higher, so feasible candidates come first, and scores decide between equal violations. With [a step](#a-step-for-violations), they decide between nearly equal ones too.
 
 Ids are plain numbers that count up from 0 and repeat with the seed. So to resume a long run, keep a log of the answers, and give them to a new optimiser with the same settings. For the same reason, an optimiser can't tell its own ids from another's. A log only fits a release that breeds the same candidates from a seed. tests/replay.tests pins some, so that a change is noticed.
 
@@ -110,6 +110,17 @@ The front's order settles the other ties: for the best, for equal room, for who 
 
 The front has no limit, and dominated candidates aren't kept once their generation has ended, unless they're members. With two or three objectives, an island of 1,000 and a front of 20,000, a generation's own work is about 5 ms, or up to 200 ms if the second and third objectives are exact opposites. In that case, and with four or more objectives, the time grows with the square of the front: four take about 2 s at that size.
 
+## A step for violations
+
+If the constraints can't all be met, many candidates may miss by practically the same amount, and a violation of 0.1 + 0.2 loses to one of 0.3, whatever their scores. To let the scores or the objectives decide, give `new` or `with_objectives` a step, as in `violation_step: 0.01`.
+
+A candidate's total violation is then divided by the step and rounded to the nearest whole number, with halves going up. Fewer steps rank higher, and violations of the same number of steps count as equal. With a step of 0.5, violations of 0.7, 0.75, 1.2 and 1.25 are 1, 2, 2 and 3 steps. That goes for the best, dominance and the front, an island's members, and migration. The `violation` that you're shown is never rounded.
+
+- A step isn't a tolerance. A violation that rounds to 0 steps still ranks below every feasible candidate. To allow a tolerance, subtract it in the measure.
+- The division is an F64's, so with a step of 0.1, a violation of 0.15 comes to 1.4999999999999998, which is 1 step.
+- However small the step, very large violations stay in order, and an infinite one ranks below every finite one.
+- A step is a `ViolationStep`, which is an F64 that's finite and above 0. Any other is refused as a probability that's out of range is.
+
 ## What a comparison has to meet
 
 Score a *beats* score b if `is_better(a, b)` is true and `is_better(b, a)` is false. If it says the same both ways round, they *tie*, so `<=` works as well as `<`. It has to be a *consistent order*, which means that for any three scores that hold no NaN:
@@ -148,6 +159,8 @@ The optimiser's own work is about 60 ms for a generation of 100,000 candidates o
 
 ## What's proved
 
+All of this holds with or without a step for violations. With one, "dominated", "equalled", "in order" and "as good" compare violations as the step ranks them. That it ranks them by their number of steps is only tested.
+
 With any comparison or objectives:
 
 - `new` succeeds exactly when there's an island, each has a starter, and every route joins islands that exist. `with_objectives` also needs an objective.
@@ -156,13 +169,13 @@ With any comparison or objectives:
 - `advance` fails exactly when a candidate is pending, and then changes nothing. Otherwise the new batch has as many candidates from each island as its `children` says, so it's never empty, and its ids are past the end of the last one's.
 - Once a generation is answered, `advance` comes to an end without a panic of its own, apart from the four that are listed below.
 - Each candidate that `pending()` hands out is what your repairs, run in order, made of some candidate. Its violation was worked out on what they left, and is 0 exactly when that meets every measure. So `is_feasible()` allows no tolerance.
-- `best()`, the front and each island's members are candidates that `pending()` handed out, each with its own violation and the score that was accepted for it. Ending a generation doesn't change `best()`.
-- When two candidates are compared, a feasible one outranks an infeasible one, whatever their scores.
+- `best()`, the front and each island's members are candidates that `pending()` handed out, each with the violation that it was handed out with and the score that was accepted for it. Ending a generation doesn't change `best()`.
+- When two candidates are compared, a feasible one outranks an infeasible one, whatever their scores and the step. An infinite violation ranks below every finite one.
 - When no migration is due, or `migrants` is 0, an island's members are its earlier members or its own children. A migration only adds some of the first `migrants` members of an island that the pattern lets send to it.
 
 With objectives:
 
-- Once a candidate is scored, it's on the front or is dominated or equalled by one that is, whatever answers and generations follow. It never dominates any that's on the front.
+- Once a candidate is scored, it's on the front or is dominated or equalled by one that is, whatever answers and generations follow. It never dominates any that's on the front. If it's feasible, so is all of the front.
 - No member of an island ranks above one that dominates it.
 - `front()` comes to an end without a panic of its own. With a comparison, it's `best()` alone.
 - The front's order is a consistent one, so what follows holds too, with "as good" judged in that order.
@@ -183,15 +196,16 @@ If ties carry over too, which is proved of the two stock comparisons on Int and 
 
 ### What's only tested
 
-- That a program which imports the package passes its own proof, with objectives, a comparison or both. slow/importers.sh tries that. One that uses an optimiser but never starts one is untried: if its proof fails in the package, have it call `new` or `with_objectives`.
+- That a program which imports the package passes its own proof, with objectives, a comparison or both, and with a step. slow/importers.sh tries that. One that uses an optimiser but never starts one is untried: if its proof fails in the package, have it call `new` or `with_objectives`.
 - Who survives on an island besides its best, that migrants do move when they're due, and which routes `:random` draws. Generated runs compare these with a plain model, under generated consistent orders and objectives. That covers the order within a layer, and that the layers come one after another.
 - That the front is in order, that it lists only the lowest id of equal candidates, and that `best()` is its first.
 - That an island breeds from its own members, by its own selection and operator, with random numbers of its own.
 - That the first batch is the starters, that `pending()` is in order of ids, and that a violation above 0 is the sum of the measures.
+- How a step rounds, that a larger violation never counts as fewer steps, and that very large ones stay in order.
 - Who wins a tie, the defaults, the odds of selections and operators, the stock operators, what `score_pending` answers, and which reason a refusal gives.
 - That a migration's memory stays in proportion to the population, whatever the routes, that past generations' dominated candidates are let go, and how long a generation takes with a front of 20,000.
 - The exact candidates that a seed gives, for each migration pattern and stock operator.
 
 Generated runs also compare shuffled and repeated scores with orderly ones, and `best()` and `front()` with a log of every score.
 
-These are checked at run time, and panic: a weight, probability or count that's out of range, an island that `members` doesn't have, a rank from a custom selection that no member has, and lists of different lengths in `reals`.
+These are checked at run time, and panic: a weight, probability, step or count that's out of range, an island that `members` doesn't have, a rank from a custom selection that no member has, and lists of different lengths in `reals`.
