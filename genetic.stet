@@ -483,7 +483,7 @@ pub spec fn Optimiser.violation_step(self) -> ViolationStep? { @goal.step }
 
 // Where a violation ranks in this run, lowest first. Without a step, it's the violation itself.
 pub spec fn Optimiser.grade_of(self, violation: Violation) -> F64 {
-  grade.grade_of(violation, @goal.step)
+  grade.graded(violation, @goal.step)
 }
 
 pub spec fn Optimiser.prefers(self, a: S, b: S) -> Bool { @goal.puts_first(a, b) }

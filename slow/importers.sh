@@ -80,6 +80,9 @@ listed_wing | proves "objectives that could panic" 0
 tin | proves "a comparison alone" 0
 prints "330 ml takes 264 cm² of metal"
 
+tin | sed 's/^  \])$/  ], violation_step: 0.5)/' | proves "a comparison and a step" 0
+wing | sed '/with_objectives/s/)$/, violation_step: 0.5)/' | proves "objectives and a step" 0
+
 wing | sed 's/result >= a and result >= b/result < a and result < b/' | proves "a false claim" 3
 line=$(grep -n 'claim result < a' src/main.stet | cut -d: -f1)
 grep -q "^src/main.stet:$line: this claim is false" log || give_up "the false claim isn't reported"

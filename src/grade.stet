@@ -12,8 +12,10 @@ pub type Grade = F64 where not it.is_nan()
 // round them to the same number, or overflow.
 const too_many_steps = 9_007_199_254_740_992.0
 
-pub fn grade_of(violation: Violation, step: ViolationStep?) -> Grade {
-  claim if step is none { result == violation }
+// This returns a plain F64, since a Grade would need a guard. An importer's proof couldn't then
+// tell that a comparison of two candidates returns, and so couldn't follow an island's sort.
+pub fn grade_of(violation: Violation, step: ViolationStep?) -> F64 {
+  claim result == graded(violation, step)
 
   size = step else return violation
 
@@ -25,14 +27,29 @@ pub fn grade_of(violation: Violation, step: ViolationStep?) -> Grade {
   if steps < too_many_steps { steps - too_many_steps } else { violation }
 }
 
+// Claims use this in place of `grade_of`, so that a slip there would break them. It's opaque, since
+// few proofs need its arithmetic.
+pub spec fn graded(violation: Violation, step: ViolationStep?) -> F64 {
+  opaque
+
+  claim not result.is_nan()
+  claim if step is none { result == violation }
+
+  size = step else return violation
+  if violation == 0.0 { return -F64.infinity() }
+
+  steps = (violation / size).round()
+  if steps < too_many_steps { steps - too_many_steps } else { violation }
+}
+
 pub proof fn feasible_comes_first(step: ViolationStep?) {
   claim every a: Violation {
     every b: Violation {
-      if a == 0.0 and b > 0.0 { grade_of(a, step) < grade_of(b, step) }
+      if a == 0.0 and b > 0.0 { graded(a, step) < graded(b, step) }
     }
   }
 }
 
 pub proof fn infinite_comes_last(a: Violation, b: Violation, step: ViolationStep?) {
-  claim if a.is_finite() and not b.is_finite() { grade_of(a, step) < grade_of(b, step) }
+  claim if a.is_finite() and not b.is_finite() { graded(a, step) < graded(b, step) }
 }

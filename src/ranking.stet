@@ -1,7 +1,7 @@
 // Decides which of two scored candidates is the better one.
 
 import ./goal { Goal, Objective, is_rankable, leading_is_consistent }
-import ./grade { Violation, ViolationStep, grade_of }
+import ./grade { Violation, ViolationStep, grade_of, graded }
 
 // Ids count up from 0 in the order that candidates are handed out, and are never used twice.
 pub type Id = Int
@@ -95,7 +95,7 @@ pub spec fn violates_less<C: Owned, S: Owned>(
   b: Scored<C, S>,
   step: ViolationStep?,
 ) -> Bool {
-  grade_of(a.violation, step) < grade_of(b.violation, step)
+  graded(a.violation, step) < graded(b.violation, step)
 }
 
 pub spec fn violates_equally<C: Owned, S: Owned>(
@@ -103,7 +103,7 @@ pub spec fn violates_equally<C: Owned, S: Owned>(
   b: Scored<C, S>,
   step: ViolationStep?,
 ) -> Bool {
-  grade_of(a.violation, step) == grade_of(b.violation, step)
+  graded(a.violation, step) == graded(b.violation, step)
 }
 
 // Whether each of these is as good as all that come after it.

@@ -2,7 +2,7 @@
 // aren't worked out again for every pair that's compared.
 
 import ./goal { Goal, Objective, can_value, has_values, leads_on }
-import ./grade { ViolationStep, grade_of }
+import ./grade { Grade, ViolationStep, grade_of, graded }
 import ./layer { front_of, in_layers }
 import ./point as geometry { Point }
 import ./ranking {
@@ -25,7 +25,7 @@ inline fn point_of<C: Owned, S: Owned>(
   claim result.at == at and stands_for(result, scored, objectives, step)
 
   costs = objectives.map(objective => Cost(objective.cost_of(scored.score)))
-  Point { at, grade: grade_of(scored.violation, step), costs }
+  Point { at, grade: Grade(grade_of(scored.violation, step)), costs }
 }
 
 // Returns the first `count` of the group, in an island's order.
@@ -144,7 +144,7 @@ spec fn stands_for<C: Owned, S: Owned>(
   objectives: [Objective<S>],
   step: ViolationStep?,
 ) -> Bool {
-  point.grade == grade_of(scored.violation, step)
+  point.grade == graded(scored.violation, step)
     and point.costs.size == objectives.size
     and every at in 0..objectives.size {
       point.costs[at]
