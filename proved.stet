@@ -122,7 +122,6 @@ pub fn no_trade_off_is_lost(
   scored = Scored { id, island, candidate, violation, score }
   for call in calls {
     invariant optimiser.has_weighed(scored) and identical(optimiser.objectives(), objectives)
-    invariant identical(optimiser.violation_step(), step)
 
     make(edit optimiser, call)
   }

@@ -139,16 +139,25 @@ fn sort_best_first<C: Owned, S: Owned + Equal>(edit group: List<Scored<C, S>>, g
     }
 
     group.sort_with((a, b) => outranks(a, b, none, is_better))
-    prove if is_orderly { group.sorted((a, b) => outranks(a, b, none, is_better)) }
-    prove if is_orderly { is_best_first(group, goal) }
+
+    // The package's own proof can do without these steps, but an importer's needs them if its
+    // comparison could panic.
+    proof {
+      prove if is_orderly { group.sorted((a, b) => outranks(a, b, none, is_better)) }
+      prove if is_orderly { is_best_first(group, goal) }
+    }
   } else {
     prove if is_orderly {
       is_strict_weak_order(group, (a, b) => outranks(a, b, goal.step, is_better))
     }
 
     group.sort_with((a, b) => outranks(a, b, goal.step, is_better))
-    prove if is_orderly { group.sorted((a, b) => outranks(a, b, goal.step, is_better)) }
-    prove if is_orderly { is_best_first(group, goal) }
+
+    // These are for an importer too.
+    proof {
+      prove if is_orderly { group.sorted((a, b) => outranks(a, b, goal.step, is_better)) }
+      prove if is_orderly { is_best_first(group, goal) }
+    }
   }
 }
 

@@ -106,6 +106,8 @@ pub fn migrate<C: Owned + Copy, S: Owned + Copy + Equal>(
   // All of the migrants leave before any arrive, so none travels two routes at once.
   leavers = populations.map(population => copy population.members.first_items(migration.migrants))
   spec is_sound = have_sound_members(old populations, goal)
+
+  // They were members, so none has a NaN.
   prove if is_sound {
     every own in leavers { are_rankable(own, goal) }
   }
@@ -125,6 +127,8 @@ pub fn migrate<C: Owned + Copy, S: Owned + Copy + Equal>(
     }
 
     newcomers = arrivals(population.members, network.senders_to(to), leavers)
+
+    // This is what `admit` needs in order to keep the island sound.
     prove if is_sound {
       are_sound(population.members, goal) and are_rankable(newcomers, goal)
     }

@@ -22,6 +22,7 @@ pub fn admit_children<C: Owned + Copy, S: Owned + Copy + Equal>(
   }
 
   for at, edit population in populations {
+    // Admitting to one island leaves the earlier ones alone.
     invariant every done in 0..at {
       populations[done].has_admitted((old populations)[done], (old results)[done].scored, goal)
     }
