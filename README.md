@@ -159,16 +159,16 @@ The optimiser's own work is about 60 ms for a generation of 100,000 candidates o
 
 ## What's proved
 
-All of this holds with or without a step for violations. With one, "dominated", "equalled", "in order" and "as good" compare violations as the step ranks them. That it ranks them by their number of steps is only tested.
+All of this holds with or without [a step for violations](#a-step-for-violations). With one, candidates are ranked by their rounded violations, and the rounding itself is only tested.
 
 With any comparison or objectives:
 
 - `new` succeeds exactly when there's an island, each has a starter, and every route joins islands that exist. `with_objectives` also needs an objective.
-- A score is accepted exactly when its candidate is pending and there's no NaN in it or in what an objective makes of it, and a failure exactly when its candidate is pending. That candidate then stops being pending, and the others stay as they were. A refusal changes nothing. If `score_pending` succeeds, nothing is left pending.
+- A score is accepted exactly when its candidate is pending and there's no NaN in the score or in what an objective makes of it. `mark_failed` is accepted exactly when its candidate is pending. That candidate then stops being pending, and the others stay as they were. A refusal changes nothing. If `score_pending` succeeds, nothing is left pending.
 - Answers for two candidates leave exactly the same state in either order. The package can't reach a clock or any other outside source, so that state decides the next generation.
-- `advance` fails exactly when a candidate is pending, and then changes nothing. Otherwise the new batch has as many candidates from each island as its `children` says, so it's never empty, and its ids are past the end of the last one's.
-- Once a generation is answered, `advance` comes to an end without a panic of its own, apart from the four that are listed below.
-- Each candidate that `pending()` hands out is what your repairs, run in order, made of some candidate. Its violation was worked out on what they left, and is 0 exactly when that meets every measure. So `is_feasible()` allows no tolerance.
+- `advance` fails exactly when a candidate is pending, and then changes nothing. Otherwise the new batch has as many candidates from each island as its `children` says, so it's never empty, and none of its ids has been used before.
+- Once a generation is answered, `advance` comes to an end without a panic of its own, apart from the four under [Where the proofs stop](#where-the-proofs-stop).
+- Each candidate that `pending()` hands out is what your repairs, run in order, made of some candidate. Its violation was worked out after the repairs, and is 0 exactly when it meets every measure. So `is_feasible()` allows no tolerance.
 - `best()`, the front and each island's members are candidates that `pending()` handed out, each with the violation that it was handed out with and the score that was accepted for it. Ending a generation doesn't change `best()`.
 - When two candidates are compared, a feasible one outranks an infeasible one, whatever their scores and the step. An infinite violation ranks below every finite one.
 - When no migration is due, or `migrants` is 0, an island's members are its earlier members or its own children. A migration only adds some of the first `migrants` members of an island that the pattern lets send to it.
@@ -178,31 +178,29 @@ With objectives:
 - Once a candidate is scored, it's on the front or is dominated or equalled by one that is, whatever answers and generations follow. It never dominates any that's on the front. If it's feasible, so is all of the front.
 - No member of an island ranks above one that dominates it.
 - `front()` comes to an end without a panic of its own. With a comparison, it's `best()` alone.
-- The front's order is a consistent one, so what follows holds too, with "as good" judged in that order.
 
-If wins carry over:
+The rest need [a consistent order](#what-a-comparison-has-to-meet). The two stock comparisons are proved to be one on Int and F64. So is the front's order, which is what "ranks above" means here in a run with objectives.
 
-- Once a candidate is scored, `best()` is at least as good, whatever answers and generations follow. So it's feasible if any scored candidate was.
-
-If ties carry over too, which is proved of the two stock comparisons on Int and F64:
-
-- When a generation ends, each island's members are in order, best first, if the run has a comparison. With objectives too, the first is at least as good as the one that was first before, and as each of the island's scored children. A migration doesn't make it worse.
+- No candidate that's been scored ranks above `best()`, whatever answers and generations follow. So `best()` is feasible if any scored candidate was. This one only needs wins to carry over.
+- An island never loses its best. When a generation ends, neither its earlier first member nor any of its newly scored children ranks above its first member, even after a migration.
+- With a comparison, each island's members are in order, best first.
 
 ### Where the proofs stop
 
 - They're checked for the types and functions in proved.stet, the demos and the scripts in test/, and not for every type. proved.stet has Text candidates with Int scores, a comparison that can be any at all on 256 kinds of score, and objectives, operators and constraints that follow arbitrary tables. What's said of several calls, or of panics, is only proved for those.
 - They cover calls that return, and not one in which a function of yours panics or never ends.
-- `advance` may still panic if a custom selection picks a rank that no member has, if schemes or operators are nested deeply enough to fill the stack, or after 2^56 candidates. The fourth is a weighted choice that finds nothing to choose, and it's only tested that this can't happen. Running out of memory isn't covered.
+- What's said of a scored candidate is proved for `score`. That `score_pending` gives each candidate the answer that your function returned is only tested.
+- `advance` may still panic in four ways. It does if a custom selection picks a rank that no member has, if schemes or operators are nested deeply enough to fill the stack, or after 2^56 candidates. It also would if a weighted choice found nothing to choose, and it's only tested that this can't happen. Running out of memory isn't covered.
 
 ### What's only tested
 
-- That a program which imports the package passes its own proof, with objectives, a comparison or both, and with a step. slow/importers.sh tries that. One that uses an optimiser but never starts one is untried: if its proof fails in the package, have it call `new` or `with_objectives`.
+- That a program which imports the package passes its own proof, with objectives, a comparison or both, and with a step. slow/importers.sh tries that. One that uses an optimiser but never starts one can fail on a claim of the package, after several minutes. If yours does, have it call `new` or `with_objectives`.
 - Who survives on an island besides its best, that migrants do move when they're due, and which routes `:random` draws. Generated runs compare these with a plain model, under generated consistent orders and objectives. That covers the order within a layer, and that the layers come one after another.
 - That the front is in order, that it lists only the lowest id of equal candidates, and that `best()` is its first.
 - That an island breeds from its own members, by its own selection and operator, with random numbers of its own.
 - That the first batch is the starters, that `pending()` is in order of ids, and that a violation above 0 is the sum of the measures.
 - How a step rounds, that a larger violation never counts as fewer steps, and that very large ones stay in order.
-- Who wins a tie, the defaults, the odds of selections and operators, the stock operators, what `score_pending` answers, and which reason a refusal gives.
+- Who wins a tie, the defaults, the odds of selections and operators, the stock operators, and which reason a refusal gives.
 - That a migration's memory stays in proportion to the population, whatever the routes, that past generations' dominated candidates are let go, and how long a generation takes with a front of 20,000.
 - The exact candidates that a seed gives, for each migration pattern and stock operator.
 
