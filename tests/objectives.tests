@@ -44,6 +44,22 @@ test "a score is refused if an objective makes a NaN of it, but not an infinity"
   expect scores(run.members(0)) == "[(5, 0)]"
 }
 
+fn refusal_of(edit run: Run, id: Int, score: Pair) -> Text {
+  run.score(id, score) catch refusal { return "{refusal}" }
+  "accepted"
+}
+
+test "a refusal is true of a NaN in the score, and of one that an objective makes" {
+  var run = Run.with_objectives([island_of([(1, 1), (2, 2)])], [:higher(lift_over_drag)], 1)
+  expect run.score(0, (0.0, 0.0)) fails :not_a_number(0)
+  expect run.score(1, (F64.nan(), 1.0)) fails :not_a_number(1)
+  expect refusal_of(edit run, 0, (0.0, 0.0))
+    == "the score for candidate 0 holds a NaN, or an objective makes one of it, so it can't be ranked"
+  expect refusal_of(edit run, 1, (F64.nan(), 1.0))
+    == "the score for candidate 1 holds a NaN, or an objective makes one of it, so it can't be ranked"
+  expect run.pending().map(entry => entry.id) == [0, 1]
+}
+
 test "an island keeps the candidates that nothing dominates" {
   run = after_one_generation([Island { ..island_of([(5, 5), (9, 0), (1, 1)]), size: 2 }])
   expect scores(run.members(0)) == "[(1, 1), (9, 0)]"
