@@ -60,6 +60,20 @@ test "a refusal is true of a NaN in the score, and of one that an objective make
   expect run.pending().map(entry => entry.id) == [0, 1]
 }
 
+const odd_numbers: List<F64> = [0.0, -0.0, 1.0, F64.infinity(), -F64.infinity(), F64.nan()]
+
+test "whatever a score is refused for, the message gives a cause that's true of it" {
+  score = (each(odd_numbers), each(odd_numbers))
+  objective: Objective<Pair> = each(:lower(first), :higher(lift_over_drag))
+  var run = Run.with_objectives([island_of([(1, 1)])], [objective], 1)
+  message = refusal_of(edit run, 0, score)
+  if score.0.is_nan() or score.1.is_nan() {
+    expect message.contains("holds a NaN")
+  } else {
+    expect message == "accepted" or message.contains("an objective makes one")
+  }
+}
+
 test "an island keeps the candidates that nothing dominates" {
   run = after_one_generation([Island { ..island_of([(5, 5), (9, 0), (1, 1)]), size: 2 }])
   expect scores(run.members(0)) == "[(1, 1), (9, 0)]"
