@@ -28,7 +28,7 @@ These hold for any objectives, for every comparison that README.md allows, and w
 - That division is an F64's, so with a step of 0.1, a violation of 0.25 is 3 steps, but 0.15 comes to 1.4999999999999998 and is 1.
 - However small the step, very large violations stay in order, and an infinite one ranks below every finite one. Two infinite ones are equal.
 - A step that isn't finite and above 0 is refused as a probability that's out of range is.
-- Any NaN in a score is refused, even in a field that the comparison or the objectives ignore. So is a score of which an objective makes a NaN, with the same message. The candidate then waits for another score or to be marked failed. A NaN that a comparison works out for itself isn't noticed.
+- Any NaN in a score is refused, even in a field that the comparison or the objectives ignore. So is a score of which an objective makes a NaN, with the same message, which names both causes. The candidate then waits for another score or to be marked failed. A NaN that a comparison works out for itself isn't noticed.
 - With objectives, an island ranks in layers, and its elites default to its size. An empty list of objectives is refused.
 - With two or three objectives, an island of 1,000 and a front of 20,000, a generation's own work takes well under a second.
 - If several candidates tie for the best, `best()` is the one with the lowest id. On an island, a newcomer wins a tie, so that a population can cross a plateau. With objectives, that means a tie in every one, and not just equal room.

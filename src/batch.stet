@@ -30,7 +30,7 @@ Refusal is Shown {
     match self {
       :unknown(id) => "no candidate has the id {id}"
       :repeated(id) => "candidate {id} has already been scored or marked failed"
-      :not_a_number(id) => "the score for candidate {id} holds a NaN, so it can't be ranked"
+      :not_a_number(id) => "the score for candidate {id} holds a NaN, or an objective makes one of it, so it can't be ranked"
     }
   }
 }
