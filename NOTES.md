@@ -1,8 +1,5 @@
 # Notes
 
-## Open questions
-- Should a violation of less than half a step count as equal to none? It rounds to 0 steps, so by the step's rule alone, a better score would put it above a feasible candidate. That would break rule 4 and SPEC.md, so for now it ranks below every feasible candidate, and above those of 1 step. To allow a tolerance, subtract it in the measure.
-
 ## Rules that must always hold
 These hold for any objectives, for every comparison that README.md allows, and with or without a step for violations. With a step, "best", "dominated" and "equalled" go by the number of steps.
 1. With the same seed, functions and scores, I get the same generations, in whatever order my scores arrive.

@@ -106,7 +106,7 @@ An island ranks its members and newcomers in layers: first those that none of th
 2. The rest follow by *room*, most first. That's the gap between a candidate's two neighbours in each objective, as a share of that objective's range in the layer, summed over the objectives.
 3. Of candidates that are equal in every objective, one takes that place, and the others go last and aren't anyone's neighbours. Newcomers go before members, and otherwise they keep the order that they came in.
 
-The front's order settles the other ties: for the best, for equal room, for who is whose neighbour, and among those that go last. A candidate that lacks a neighbour on one side stands in for it, so its gap is the distance to its one neighbour. An objective whose range in the layer is zero or infinite adds no room. Survivors keep the order that they were ranked in until the island next has newcomers.
+The front's order settles the other ties: for the best, for equal room, for who is whose neighbour, and among those that go last. A candidate that lacks a neighbour on one side stands in for it, so its gap is the distance to its one neighbour. An objective whose range in the layer is zero or infinite adds no room. Room is worked out in floating point, so two rooms that are equal on paper may differ in their last digits, and the larger then leads: 5/6 + 3/6 comes to more than 4/6 + 4/6. Survivors keep the order that they were ranked in until the island next has newcomers.
 
 The front has no limit, and dominated candidates aren't kept once their generation has ended, unless they're members. With two or three objectives, an island of 1,000 and a front of 20,000, a generation's own work is about 5 ms, or up to 200 ms if the second and third objectives are exact opposites. In that case, and with four or more objectives, the time grows with the square of the front: four take about 2 s at that size.
 
@@ -116,7 +116,7 @@ If the constraints can't all be met, many candidates may miss by practically the
 
 A candidate's total violation is then divided by the step and rounded to the nearest whole number, with halves going up. Fewer steps rank higher, and violations of the same number of steps count as equal. With a step of 0.5, violations of 0.7, 0.75, 1.2 and 1.25 are 1, 2, 2 and 3 steps. That goes for the best, dominance and the front, an island's members, and migration. The `violation` that you're shown is never rounded.
 
-- A step isn't a tolerance. A violation that rounds to 0 steps still ranks below every feasible candidate. To allow a tolerance, subtract it in the measure.
+- A step isn't a tolerance. A violation that rounds to 0 steps ranks below every feasible candidate, and above those of 1 step. To allow a tolerance, subtract it in the measure.
 - The division is an F64's, so with a step of 0.1, a violation of 0.15 comes to 1.4999999999999998, which is 1 step.
 - However small the step, very large violations stay in order, and an infinite one ranks below every finite one.
 - A step is a `ViolationStep`, which is an F64 that's finite and above 0. Any other is refused as a probability that's out of range is.

@@ -88,6 +88,15 @@ test "a layer has its ends first, then the rest by room, and then repeats" {
     == "[(0, 100), (100, 0), (50, 50), (2, 98)]"
 }
 
+fn three_of(starters: [(Int, Int)]) -> List<Int> {
+  ids(after_one_generation([Island { ..island_of(starters), size: 3 }]).members(0))
+}
+
+test "of two rooms that are equal on paper, one that's larger in floating point leads" {
+  expect three_of([(0, 6), (1, 3), (4, 2), (6, 0)]) == [0, 3, 2]
+  expect three_of([(0, 8), (1, 4), (5, 2), (8, 0)]) == [0, 3, 1]
+}
+
 test "a newcomer takes the place of a member that it equals, which goes last in the layer" {
   var run = after_one_generation([Island { ..island_of([(0, 9), (9, 0)]), size: 4, children: 2 }])
   run.score(3, (0.0, 9.0))
