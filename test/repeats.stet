@@ -1,6 +1,7 @@
 // Times large islands on which most scores are repeats, with four or more objectives.
 
 import genetic { Island, Objective, Optimiser, Rng }
+import random
 
 const island_size = 100_000
 
@@ -37,8 +38,47 @@ fn ranks_small_counts_quickly() -> Bool {
   run.front().map(kept => kept.id) == [0] and took < 10s
 }
 
+// With `few_values`, scores also tie in single objectives. With `one_layer`, they all have the same
+// sum, so none dominates another.
+type Shape = any_values | few_values | one_layer
+
+fn draw_score(shape: Shape, objective_count: Size, edit rng: Rng) -> Counts {
+  values = if shape is :few_values { 4 } else { 1_000_000 }
+  var score = List.filled_by(objective_count, _ => F64(rng.below(values)))
+  if shape is :one_layer { score[objective_count - 1] -= score.sum() }
+  score
+}
+
+// How long a generation takes if its candidates share these scores between them.
+fn time_with(scores: [Counts], objective_count: Size) -> Duration {
+  var run = start(objective_count)
+  started = Clock.monotonic()
+  run.score_pending(number => scores[number % scores.size])
+  run.advance()
+  Clock.monotonic() - started
+}
+
+// Three objectives never need every pair to be compared, so they're the yardstick.
+fn ranks_any_repeats_quickly() -> Bool {
+  var rng = random.new(1)
+  for shape in Shape.all {
+    for score_count in [1, 30, 300, 3_000] {
+      objective_count = rng.between(4, 7)
+      scores = List.filled_by(score_count, _ => draw_score(shape, objective_count, edit rng))
+      (took, with_three) = (time_with(scores, objective_count), time_with(scores, 3))
+      Console.print(
+        "{shape.name}, {score_count} scores: {took} with {objective_count} objectives, {with_three} with 3"
+      )
+
+      if took > with_three * 5 + 500ms { return false }
+    }
+  }
+
+  true
+}
+
 fn main() -> u8 {
-  if not ranks_small_counts_quickly() {
+  if not (ranks_any_repeats_quickly() and ranks_small_counts_quickly()) {
     Log.line("that's too slow, or it kept the wrong candidates")
     return 1
   }
