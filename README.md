@@ -110,6 +110,8 @@ The front's order settles the other ties: for the best, for equal room, for who 
 
 The front has no limit, and dominated candidates aren't kept once their generation has ended, unless they're members. With two or three objectives, an island of 1,000 and a front of 20,000, a generation's own work is about 5 ms, or up to 200 ms if the second and third objectives are exact opposites. In that case, and with four or more objectives, the time grows with the square of the front: four take about 2 s at that size.
 
+A large island costs too in those two cases, even if its front is small, since the time also grows with the square of the number of different scores on it. If an island of 100,000 has scores that all differ, a generation takes about 0.25 s with three objectives, 2.5 s if the second and third are opposites, and 17 s with four. Repeats are cheap: with four objectives and 81 different scores, it takes about 0.15 s.
+
 ## A step for violations
 
 If the constraints can't all be met, many candidates may miss by practically the same amount, and a violation of 0.1 + 0.2 loses to one of 0.3, whatever their scores. To let the scores or the objectives decide, give `new` or `with_objectives` a step, as in `violation_step: 0.01`.
@@ -201,7 +203,7 @@ The rest need [a consistent order](#what-a-comparison-has-to-meet). The two stoc
 - That the first batch is the starters, that `pending()` is in order of ids, and that a violation above 0 is the sum of the measures.
 - How a step rounds, that a larger violation never counts as fewer steps, and that very large ones stay in order.
 - Who wins a tie, the defaults, the odds of selections and operators, the stock operators, and which reason a refusal gives.
-- That a migration's memory stays in proportion to the population, whatever the routes, that past generations' dominated candidates are let go, and how long a generation takes with a front of 20,000.
+- That a migration's memory stays in proportion to the population, whatever the routes, that past generations' dominated candidates are let go, and how long a generation takes with a front of 20,000 or with many repeated scores.
 - The exact candidates that a seed gives, for each migration pattern and stock operator.
 
 Generated runs also compare shuffled and repeated scores with orderly ones, and `best()` and `front()` with a log of every score.

@@ -9,11 +9,23 @@ import ./staircase { Staircase, Step, is_as_low }
 
 // Points of which none dominates another, so they all have the same grade. They're added in the
 // front's order, which settles the first objective, and `stairs` has the next two.
-type Layer { points: List<Point> = [], stairs: Staircase = Staircase.new() }
+type Layer {
+  points: List<Point> = [],
+  stairs: Staircase = Staircase.new(),
+
+  // Further objectives take a search, so these are the positions of the points that aren't repeats.
+  to_search: List<Size> = [],
+}
   claim every member in @points { member.costs.size == @points[0].costs.size }
   claim every pair: Step {
     @stairs.reaches(pair) == any member in @points { is_as_low(step_of(member), pair) }
   }
+  claim every at in @to_search { at < @points.size }
+  claim every member in @points {
+    member.costs.size <= 3 or any at in @to_search { are_equal(@points[at], member) }
+  }
+
+fn are_equal(a: Point, b: Point) -> Bool { a.grade == b.grade and a.costs == b.costs }
 
 // An objective that the run doesn't have is the same for every point.
 fn step_of(point: Point) -> Step {
@@ -22,6 +34,11 @@ fn step_of(point: Point) -> Step {
 
 fn Layer.fits(self, point: Point) -> Bool {
   @points.is_empty() or @points[0].costs.size == point.costs.size
+}
+
+// In the front's order, a repeat comes straight after a point that it equals.
+fn Layer.ends_with(self, point: Point) -> Bool {
+  @points.last() is some(last) and are_equal(last, point)
 }
 
 // Whether any point here dominates this one, which mustn't come before them in the front's order.
@@ -37,7 +54,12 @@ fn Layer.dominates(self, point: Point) -> Bool {
   if last.grade != point.grade { return true }
   if last.costs == point.costs or not @stairs.covers(step_of(point)) { return false }
 
-  point.costs.size <= 3 or @points.any(member => dominates(member, point))
+  if point.costs.size <= 3 { return true }
+
+  prove is_dominated(point, @points) == any at in @to_search { beats(@points[at], point) }
+
+  // The later points are worse in the first objective, so they're likelier to be good in the rest.
+  @to_search.find_last_where(at => dominates(@points[at], point)) is not none
 }
 
 fn Layer.add(edit self, take point: Point) {
@@ -45,6 +67,7 @@ fn Layer.add(edit self, take point: Point) {
 
   claim identical(@points, old @points + [old point])
 
+  if point.costs.size > 3 and not @ends_with(point) { @to_search.push(@points.size) }
   @stairs.add(step_of(point))
   @points.push(point)
 }
@@ -121,7 +144,7 @@ fn layers_of(take points: List<Point>) -> List<Layer> {
   claim if are_in_order(given) { are_layers(result) }
   claim if are_in_order(given) and not given.is_empty() { identical(result[0].points[0], given[0]) }
 
-  var layers = List<Layer>()
+  var layers = List<Layer>(), depth: Size = 0
   for at, point in take points {
     invariant layers.sum(layer => layer.points.size) == at
     invariant every layer in layers {
@@ -137,7 +160,7 @@ fn layers_of(take points: List<Point>) -> List<Layer> {
       every layer in layers { can_follow(point, layer.points) }
     }
 
-    depth = depth_of(point, layers)
+    depth = depth_of(point, layers, depth)
     proof if are_in_order(given) and depth < layers.size {
       layer_grows(layers[depth].points, point)
     }
@@ -150,8 +173,9 @@ fn layers_of(take points: List<Point>) -> List<Layer> {
 }
 
 // Finds the first layer that doesn't dominate the point. The search can be binary because, if one
-// layer dominates it, so do all of those before.
-fn depth_of(point: Point, layers: [Layer]) -> Size {
+// layer dominates it, so do all of those before. A repeat needs none, since it belongs at the
+// `previous` point's depth.
+fn depth_of(point: Point, layers: [Layer], previous: Size) -> Size {
   spec is_orderly = are_layers(layers) and every layer in layers { can_follow(point, layer.points) }
 
   claim result <= layers.size
@@ -159,6 +183,8 @@ fn depth_of(point: Point, layers: [Layer]) -> Size {
     (every earlier in 0..result { is_dominated(point, layers[earlier].points) })
       and (result == layers.size or not is_dominated(point, layers[result].points))
   }
+
+  if layers.get(previous) is some(layer) and layer.ends_with(point) { return previous }
 
   var low = 0, high = layers.size
   while low < high {
