@@ -29,6 +29,7 @@ These hold for any objectives, for every comparison that README.md allows, and w
 - With objectives, an island ranks in layers, and its elites default to its size. An empty list of objectives is refused.
 - With two or three objectives, an island of 1,000 and a front of 20,000, a generation's own work takes well under a second.
 - With four or more objectives, an island of 100,000 whose scores are mostly repeats takes seconds at most.
+- A generation's time doesn't grow with the size of the candidates that merely stay on an island, even the best, or a migrant that's already wherever it's sent.
 - If several candidates tie for the best, `best()` is the one with the lowest id. On an island, a newcomer wins a tie, so that a population can cross a plateau. With objectives, that means a tie in every one, and not just equal room.
 - A candidate that's marked failed has been answered, so a later score for it is refused as repeated.
 - Failed candidates don't breed, unless their island has no scored member at all. It then breeds from its last batch, with every candidate equally likely.

@@ -151,13 +151,13 @@ An **`Island`** has `starters` and an `operator`. You can also set its `selectio
 
 Every candidate, starters included, goes through the repairs in order, and is then measured. Its violation is the sum of the positive measures.
 
-Every `interval` generations (10), copies of each island's best `migrants` (1) follow the `pattern` (a ring). They keep their scores, and replace members as children do. Each is copied once for each route, so the time that `:all_to_all` takes grows with the square of the number of islands.
+Every `interval` generations (10), copies of each island's best `migrants` (1) follow the `pattern` (a ring). They keep their scores, and replace members as children do. Each is copied once for each route to an island that lacks it, so the time that `:all_to_all` takes grows with the square of the number of islands.
 
 There are stock operators in two more modules:
 - `local/genetic/lists`, for any list: `one_point`, `two_point`, `uniform`, `order_crossover`, `swap_two`, `reverse_run` and `mutate_genes`.
 - `local/genetic/reals`, for lists of numbers in ranges: `blend`, `gaussian`, the repair `clamp`, and `random_point` for starters.
 
-The optimiser's own work is about 60 ms for a generation of 100,000 candidates of ten numbers each.
+The optimiser's own work is about 60 ms for a generation of 100,000 candidates of ten numbers each. It doesn't grow with the size of the members that merely stay on an island, since only children and migrants are copied.
 
 ## What's proved
 
@@ -203,7 +203,7 @@ The rest need [a consistent order](#what-a-comparison-has-to-meet). The two stoc
 - That the first batch is the starters, that `pending()` is in order of ids, and that a violation above 0 is the sum of the measures.
 - How a step rounds, that a larger violation never counts as fewer steps, and that very large ones stay in order.
 - Who wins a tie, the defaults, the odds of selections and operators, the stock operators, and which reason a refusal gives.
-- That a migration's memory stays in proportion to the population, whatever the routes, that past generations' dominated candidates are let go, and how long a generation takes with a front of 20,000 or with many repeated scores.
+- That a migration's memory stays in proportion to the population, whatever the routes, that past generations' dominated candidates are let go, and how long a generation takes with a front of 20,000, with many repeated scores or with large members.
 - The exact candidates that a seed gives, for each migration pattern and stock operator.
 
 Generated runs also compare shuffled and repeated scores with orderly ones, and `best()` and `front()` with a log of every score.

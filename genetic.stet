@@ -384,7 +384,7 @@ pub fn Optimiser.advance(edit self) fails Waiting uses nothing {
 
   if @batch.waiting > 0 { fail Waiting { count: @batch.waiting } }
 
-  @earlier_best = @best()
+  @earlier_best = @batch.best(@earlier_best.take(), @goal)
   if @goal.aim is :objectives(objectives) {
     @earlier_front = @batch.front(@earlier_front, objectives, @goal.step)
   }

@@ -117,13 +117,16 @@ fn Batch.waiting_entry(self, id: Id) -> read Entry<C> fails Refusal {
   entry
 }
 
-// Returns the best of `earlier` and this batch's scored candidates. The slots are read in the order
-// of their ids, so a tie goes to the one that was handed out first, whichever was scored first.
+// Returns the best of `earlier_best` and this batch's scored candidates. The slots are read in the
+// order of their ids, so a tie goes to the one that was handed out first, whichever was scored
+// first.
 pub fn Batch.best<C: Owned + Copy, S: Owned + Copy + Equal>(
   self,
-  earlier: Scored<C, S>?,
+  take earlier_best: Scored<C, S>?,
   goal: Goal<S>,
 ) -> Scored<C, S>? {
+  spec earlier = old earlier_best
+
   claim if @is_untouched() { identical(result, earlier) }
   claim identical(result, earlier) or (result is some(found) and @has_scored(found))
   spec is_orderly = is_transitive(goal)
@@ -139,7 +142,7 @@ pub fn Batch.best<C: Owned + Copy, S: Owned + Copy + Equal>(
     }
   }
 
-  var best = copy earlier
+  var best = earlier_best
   for at, slot in @slots {
     invariant if is_orderly {
       every rival: Scored<C, S> {

@@ -103,16 +103,18 @@ pub fn migrate<C: Owned + Copy, S: Owned + Copy + Equal>(
     }
   }
 
+  network = network_of(migration.pattern, populations.size, edit rng)
+  var residents =
+    populations.map(population => Set<Id>.of(population.members.map(member => member.id)))
+
   // All of the migrants leave before any arrive, so none travels two routes at once.
-  leavers = populations.map(population => copy population.members.first_items(migration.migrants))
+  leavers = leavers_of(populations, migration.migrants, network, residents)
   spec is_sound = have_sound_members(old populations, goal)
 
   // They were members, so none has a NaN.
   prove if is_sound {
     every own in leavers { are_rankable(own, goal) }
   }
-
-  network = network_of(migration.pattern, populations.size, edit rng)
 
   // They're copied for one island at a time, since there may be far more routes than islands.
   for to, edit population in populations {
@@ -126,7 +128,7 @@ pub fn migrate<C: Owned + Copy, S: Owned + Copy + Equal>(
       }
     }
 
-    newcomers = arrivals(population.members, network.senders_to(to), leavers)
+    newcomers = arrivals(replace(edit residents[to], Set()), network.senders_to(to), leavers)
 
     // This is what `admit` needs in order to keep the island sound.
     prove if is_sound {
@@ -137,9 +139,39 @@ pub fn migrate<C: Owned + Copy, S: Owned + Copy + Equal>(
   }
 }
 
-// Returns copies of those who leave the `senders`, for an island that has these `members`.
+// Returns copies of each island's first `count` members. A candidate may be large, so it leaves out
+// any that no island would take in. `residents` has the ids on each island.
+fn leavers_of<C: Owned + Copy, S: Owned + Copy + Equal>(
+  populations: [Population<C, S>],
+  count: Size,
+  network: Network,
+  residents: [Set<Id>],
+) -> List<List<Scored<C, S>>> {
+  claim result.size == populations.size
+  claim every from, own in result {
+    every migrant in own {
+      is_among(migrant, populations[from].members.first_items(count))
+    }
+  }
+
+  var receivers = List.filled_by(populations.size, _ => List<Size>())
+  if network is :listed(senders) {
+    for to, own in senders {
+      for from in own { receivers[from].push(to) }
+    }
+  }
+
+  List.filled_by(populations.size, from => {
+    populations[from].members.first_items(count).filter(migrant => match network {
+      :listed(_) => receivers[from].any(to => not residents[to].has(migrant.id))
+      :complete(_) => residents.any(present => not present.has(migrant.id))
+    })
+  })
+}
+
+// Returns copies of those who leave the `senders`, for an island on which these ids are `present`.
 fn arrivals<C: Owned + Copy, S: Owned + Copy + Equal>(
-  members: [Scored<C, S>],
+  take present: Set<Id>,
   senders: [Size],
   leavers: [List<Scored<C, S>>],
 ) -> List<Scored<C, S>> {
@@ -149,13 +181,11 @@ fn arrivals<C: Owned + Copy, S: Owned + Copy + Equal>(
     any from in senders { is_among(migrant, leavers[from]) }
   }
 
-  var newcomers = List<Scored<C, S>>(), present = Set<Id>.of(members.map(member => member.id))
+  var newcomers = List<Scored<C, S>>()
   for from in senders {
     for migrant in leavers[from] {
       // Otherwise a long-lived member would fill an island with copies of itself.
-      if present.has(migrant.id) { continue }
-      present.add(migrant.id)
-      newcomers.push(migrant)
+      if present.add(migrant.id) { newcomers.push(migrant) }
     }
   }
 

@@ -14,7 +14,9 @@ pub fn spread_out(layer: [Point]) -> List<Point> {
   claim result.size == layer.size and are_among(result, layer)
   claim layer.is_empty() or identical(result[0], layer[0])
 
-  first = layer.first() else return []
+  if layer.size <= 1 { return copy layer }
+
+  first = layer[0]
   places = places_in(layer, first.costs.size)
 
   // The first is already the best in the first objective.
@@ -29,6 +31,8 @@ fn places_in(layer: [Point], objective_count: Size) -> List<Place> {
   claim result.size == layer.size
 
   var places = List<Place>(), distinct = List<Size>()
+  places.reserve(layer.size)
+  distinct.reserve(layer.size)
   for at, point in layer {
     is_repeat = at > 0 and point.costs == layer[at - 1].costs
     places.push(Place { is_repeat, best_in: objective_count, room: 0.0 })

@@ -29,13 +29,15 @@ inline fn point_of<C: Owned, S: Owned>(
 }
 
 // Returns the first `count` of the group, in an island's order.
-pub fn best_in_layers<C: Owned + Copy, S: Owned + Copy>(
-  group: [Scored<C, S>],
+pub fn best_in_layers<C: Owned, S: Owned>(
+  take unranked: List<Scored<C, S>>,
   count: Size,
   objectives: [Objective<S>],
   step: ViolationStep?,
 ) -> List<Scored<C, S>> {
-  require group.all(scored => can_value(scored.score, objectives))
+  require unranked.all(scored => can_value(scored.score, objectives))
+
+  spec group = old unranked
 
   claim result.size == min(count, group.size)
   claim every member in result { is_among(member, group) }
@@ -44,7 +46,7 @@ pub fn best_in_layers<C: Owned + Copy, S: Owned + Copy>(
     every scored in group { not is_ahead_of(scored, result[0], objectives, step) }
   }
 
-  points = List.filled_by(group.size, at => point_of(group[at], at, objectives, step))
+  points = List.filled_by(unranked.size, at => point_of(unranked[at], at, objectives, step))
   spec all = points
   ranked = in_layers(points)
   prove every point in ranked {
@@ -72,7 +74,27 @@ pub fn best_in_layers<C: Owned + Copy, S: Owned + Copy>(
     points_compare_alike(all[at], ranked[0], group[at], group[ranked[0].at], objectives, step)
   }
 
-  ranked.first_items(count).map(point => group[point.at])
+  pick(unranked, ranked.first_items(count))
+}
+
+// Returns the items that these points stand for. It moves them, since a candidate may be large.
+fn pick<T: Owned>(take items: List<T>, points: [Point]) -> List<T> {
+  require points.all(point => point.at < items.size)
+
+  spec given = old items
+
+  claim result.size == points.size
+  claim every rank, point in points { identical(result[rank], given[point.at]) }
+
+  var left = List<T?>(), picked = List<T>()
+  left.reserve(items.size)
+  picked.reserve(points.size)
+  for item in take items { left.push(item) }
+  for point in points {
+    picked.push(left[point.at].take() else panic("a point is only ranked once"))
+  }
+
+  picked
 }
 
 // A front may be far larger than a batch, so each generation's shares its candidates with the last.
