@@ -25,21 +25,31 @@ proves() {
   echo "$1: $(($(date +%s) - started)) s"
 }
 
+# The same, but it makes the program's own claim false, and expects only that to be reported.
+blames_its_own_claim() {
+  sed 's/result >= a and result >= b/result < a and result < b/' | proves "$1" 3
+  line=$(grep -n 'claim result < a' src/main.stet | cut -d: -f1)
+  grep -q "^src/main.stet:$line: this claim is false" log || give_up "the false claim isn't reported"
+  if grep -q '^deps/' log; then give_up "a claim of the package is blamed"; fi
+}
+
 prints() {
   stet run > printed 2> log || give_up "it doesn't run"
   printf '%s\n' "$@" | diff - printed > log || give_up "it prints something else"
 }
 
-# Prints README.md's nth example, with a claim that has nothing to do with the package.
-example() {
-  awk -v n="$1" '/^```/ { inside = /stet/ && ++seen == n; next } inside' "$package/README.md" |
-    sed 's/seed: 1/seed: larger(0, 1)/'
-  echo '
+larger='
 fn larger(a: Int, b: Int) -> Int {
   claim result >= a and result >= b
 
   if a > b { a } else { b }
 }'
+
+# Prints README.md's nth example, with a claim that has nothing to do with the package.
+example() {
+  awk -v n="$1" '/^```/ { inside = /stet/ && ++seen == n; next } inside' "$package/README.md" |
+    sed 's/seed: 1/seed: larger(0, 1)/'
+  echo "$larger"
 }
 
 tin() { example 1; }
@@ -83,12 +93,93 @@ prints "330 ml takes 264 cm² of metal"
 tin | sed 's/^  \])$/  ], violation_step: 0.5)/' | proves "a comparison and a step" 0
 wing | sed '/with_objectives/s/)$/, violation_step: 0.5)/' | proves "objectives and a step" 0
 
-wing | sed 's/result >= a and result >= b/result < a and result < b/' | proves "a false claim" 3
-line=$(grep -n 'claim result < a' src/main.stet | cut -d: -f1)
-grep -q "^src/main.stet:$line: this claim is false" log || give_up "the false claim isn't reported"
-if grep -q '^deps/' log; then give_up "a claim of the package is blamed"; fi
+wing | blames_its_own_claim "a false claim"
 
 {
   listed_wing | sed '/^fn drag/d; /^  objectives:/d; s/with_objectives/new/; s/, objectives,/, is_lighter,/'
   echo "$is_lighter"
 } | proves "a comparison that could panic" 0
+
+# Prints a program that scores a batch and ends the generation. Its arguments are the type of a
+# score, the score of a number n, and the body of the comparison.
+comparing() {
+  cat << EOF
+import local/genetic { Island, Optimiser, Rng }
+
+$1
+fn score_of(n: Int) -> Score { $2 }
+
+fn is_better(a: Score, b: Score) -> Bool {
+  $3
+}
+
+fn redraw(edit n: Int, edit rng: Rng) { n = rng.below(25) }
+
+fn main() {
+  island = Island<Int> { starters: [20], size: 10, operator: :mutation(redraw) }
+  var run = Optimiser<Int, Score>.new([island], is_better, seed: larger(0, 1))
+  run.score_pending(n => score_of(n))
+  run.advance()
+}
+$larger
+EOF
+}
+
+with_step() { sed 's/seed: larger(0, 1)/&, violation_step: 0.5/'; }
+
+# Adds a second run, whose objective is this function of a score s.
+with_objective() {
+  sed '/^  run.advance()/a\
+  var other = Optimiser<Int, Score>.with_objectives([island], [:lower(cost)], seed: 1)\
+  other.score_pending(n => score_of(n))\
+  other.advance()'
+  echo "fn cost(s: Score) -> F64 { $1 }"
+}
+
+faults() {
+  comparing 'data Score { hard: Int, soft: Int }' 'Score { hard: n, soft: 1 }' \
+    '100 * a.hard + a.soft < 100 * b.hard + b.soft'
+}
+
+sums() { comparing 'type Score = List<Int>' '[n, 1]' 'a.sum() < b.sum()'; }
+
+sums_by_loop() {
+  comparing 'type Score = List<Int>' '[n, 1]' 'total(a) < total(b)'
+  echo '
+fn total(score: Score) -> Int {
+  var sum = 0
+  for part in score { sum += part }
+  sum
+}'
+}
+
+first_difference() {
+  comparing 'type Score = List<F64>' '[F64(n), 1.0]' 'for at, x in a {
+    if x != b[at] { return x < b[at] }
+  }
+
+  false'
+}
+
+faults | proves "weighted faults" 0
+stet release > log 2>&1 || give_up "it can't be released"
+
+faults | with_step | proves "weighted faults and a step" 0
+faults | with_objective 'F64(s.hard)' | proves "weighted faults and an objective" 0
+faults | blames_its_own_claim "weighted faults and a false claim"
+sums | proves "sums" 0
+sums_by_loop | proves "sums by a loop" 0
+first_difference | proves "the first difference" 0
+
+proves "a helper that never starts a run" 0 << EOF
+import local/genetic { Optimiser }
+
+pub fn finish_generation(edit run: Optimiser<Int, F64>) -> Int {
+  run.score_pending(n => F64(n))
+  run.advance()
+  run.front().size
+}
+
+fn main() { Console.print("{larger(0, 1)}") }
+$larger
+EOF
