@@ -1,8 +1,8 @@
 // Sorts points into layers: those that none dominates, those that only they dominate, and so on.
 
 import ./point {
-  Point, are_alike, are_among, are_in_order, beats, covers, dominates, is_before, is_in,
-  order_is_total, sort_points,
+  Point, are_alike, are_among, are_apart, are_distinct, are_in_order, beats, covers, dominates,
+  is_before, is_in, order_is_total, sort_points,
 }
 import ./spread { spread_out }
 import ./staircase { Staircase, Step, is_as_low }
@@ -108,6 +108,7 @@ pub fn in_layers(take points: List<Point>) -> List<Point> {
   claim result.size == old points.size and are_among(result, old points)
   claim every point in old points { not is_before(point, result[0]) }
   claim has_no_upset(result)
+  claim if are_distinct(old points) { are_distinct(result) }
 
   sort_points(edit points)
   spec sorted = points
@@ -121,13 +122,21 @@ pub fn in_layers(take points: List<Point>) -> List<Point> {
       every point in ranked { not is_dominated(point, layers[later].points) }
     }
 
+    invariant if are_distinct(sorted) { leaves_out(ranked, layers, depth) }
+
     prove every later in depth..layers.size {
       every point in layer.points { not is_dominated(point, layers[later].points) }
     } by {
       later_layer_is_no_threat(layers, depth, later)
     }
 
-    ranked.append(spread_out(layer.points))
+    spread = spread_out(layer.points)
+    prove if are_distinct(sorted) { are_distinct(layer.points) }
+    prove has_no_upset(spread)
+    prove every point in ranked { not is_dominated(point, spread) }
+    prove has_no_upset(ranked + spread)
+    proof if are_distinct(sorted) { stays_distinct(ranked, spread, layers, depth) }
+    ranked.append(spread)
   }
 
   ranked
@@ -141,6 +150,7 @@ fn layers_of(take points: List<Point>) -> List<Layer> {
 
   claim result.sum(layer => layer.points.size) == given.size
   claim every layer in result { are_among(layer.points, given) }
+  claim if are_distinct(given) { share_no_point(result) }
   claim if are_in_order(given) { are_layers(result) }
   claim if are_in_order(given) and not given.is_empty() { identical(result[0].points[0], given[0]) }
 
@@ -151,6 +161,7 @@ fn layers_of(take points: List<Point>) -> List<Layer> {
       not layer.points.is_empty() and are_among(layer.points, given[..at])
     }
 
+    invariant if are_distinct(given) { share_no_point(layers) }
     invariant if are_in_order(given) { are_layers(layers) }
     invariant if at > 0 {
       not layers.is_empty() and identical(layers[0].points[0], given[0])
@@ -163,6 +174,12 @@ fn layers_of(take points: List<Point>) -> List<Layer> {
     depth = depth_of(point, layers, depth)
     proof if are_in_order(given) and depth < layers.size {
       layer_grows(layers[depth].points, point)
+    }
+
+    prove if are_distinct(given) {
+      every layer in layers {
+        every other in layer.points { other.at != point.at }
+      }
     }
 
     if depth == layers.size { layers.push(Layer {}) }
@@ -228,6 +245,24 @@ spec fn are_layers(layers: [Layer]) -> Bool {
   }
 }
 
+// Whether no candidate is in two layers, or in one twice.
+spec fn share_no_point(layers: [Layer]) -> Bool {
+  opaque
+
+  (every layer in layers { are_distinct(layer.points) }) and every later in 0..layers.size {
+    every earlier in 0..later { are_apart(layers[earlier].points, layers[later].points) }
+  }
+}
+
+// Whether no candidate is ranked twice, and none from the layers at `depth` and below is ranked
+// yet.
+spec fn leaves_out(ranked: [Point], layers: [Layer], depth: Int) -> Bool {
+  opaque
+
+  are_distinct(ranked)
+    and every later in max(depth, 0)..layers.size { are_apart(ranked, layers[later].points) }
+}
+
 spec fn can_follow(point: Point, points: [Point]) -> Bool {
   every other in points {
     other.costs.size == point.costs.size and not is_before(point, other)
@@ -251,6 +286,16 @@ proof fn later_layer_is_no_threat(layers: [Layer], depth: Int, later: Int) {
       is_out_of_reach(point, layers[depth].points, layers[later].points)
     }
   }
+}
+
+proof fn stays_distinct(ranked: [Point], spread: [Point], layers: [Layer], depth: Int) {
+  require 0 <= depth < layers.size and share_no_point(layers) and leaves_out(ranked, layers, depth)
+  require are_distinct(spread) and are_among(spread, layers[depth].points)
+
+  claim leaves_out(ranked + spread, layers, depth + 1)
+
+  prove are_apart(ranked, spread)
+  prove every later in depth + 1..layers.size { are_apart(spread, layers[later].points) }
 }
 
 proof fn earlier_layers_dominate(layers: [Layer], depth: Int, point: Point) {

@@ -42,6 +42,7 @@ pub fn sort_points(edit points: List<Point>) {
 
   claim points.size == old points.size and are_alike(points) and are_in_order(points)
   claim are_among(points, old points) and are_among(old points, points)
+  claim if are_distinct(old points) { are_distinct(points) }
 
   prove every a in points {
     every b in points {
@@ -80,6 +81,23 @@ pub spec fn is_before(a: Point, b: Point) -> Bool {
 pub spec fn are_in_order(points: [Point]) -> Bool {
   every later in 0..points.size {
     every earlier in 0..later { not is_before(points[later], points[earlier]) }
+  }
+}
+
+// Whether no two of these stand for the same candidate.
+pub spec fn are_distinct(points: [Point]) -> Bool {
+  opaque
+
+  every later in 0..points.size {
+    every earlier in 0..later { points[earlier].at != points[later].at }
+  }
+}
+
+pub spec fn are_apart(points: [Point], others: [Point]) -> Bool {
+  opaque
+
+  every point in points {
+    every other in others { point.at != other.at }
   }
 }
 

@@ -1,6 +1,6 @@
 // Orders one layer of an island, so that those who survive and breed are spread along it.
 
-import ./point { Point, are_alike, are_among }
+import ./point { Point, are_alike, are_among, are_distinct }
 
 // `best_in` is the first objective that the point is the best in, or their number if there's none.
 data Place { is_repeat: Bool, best_in: Size, room: F64 }
@@ -13,6 +13,7 @@ pub fn spread_out(layer: [Point]) -> List<Point> {
 
   claim result.size == layer.size and are_among(result, layer)
   claim layer.is_empty() or identical(result[0], layer[0])
+  claim if are_distinct(layer) { are_distinct(result) }
 
   if layer.size <= 1 { return copy layer }
 

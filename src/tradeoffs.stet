@@ -12,6 +12,13 @@ import ./staircase { Cost }
 
 // Whether each objective, if there are any, makes a number of each of these scores.
 pub fn are_valued<C: Owned, S: Owned>(group: [Scored<C, S>], goal: Goal<S>) -> Bool {
+  claim result
+    == if goal.aim is :objectives(objectives) {
+      every scored in group { has_values(scored.score, objectives) }
+    } else {
+      true
+    }
+
   :objectives(objectives) = goal.aim else return true
   group.all(scored => can_value(scored.score, objectives))
 }
@@ -49,6 +56,7 @@ pub fn best_in_layers<C: Owned, S: Owned>(
   points = List.filled_by(unranked.size, at => point_of(unranked[at], at, objectives, step))
   spec all = points
   ranked = in_layers(points)
+  prove geometry.are_distinct(ranked)
   prove every point in ranked {
     point.at < group.size and stands_for(point, group[point.at], objectives, step)
   }
@@ -89,8 +97,24 @@ fn pick<T: Owned>(take items: List<T>, points: [Point]) -> List<T> {
   var left = List<T?>(), picked = List<T>()
   left.reserve(items.size)
   picked.reserve(points.size)
-  for item in take items { left.push(item) }
-  for point in points {
+  for at, item in take items {
+    invariant left.size == at and every done in 0..at { identical(left[done], some(given[done])) }
+
+    left.push(item)
+  }
+
+  for rank, point in points {
+    invariant left.size == given.size and picked.size == rank
+    invariant every at in 0..left.size {
+      if left[at] is some(item) {
+        identical(item, given[at])
+      } else {
+        any done in points[..rank] { done.at == at }
+      }
+    }
+
+    invariant every done in 0..rank { identical(picked[done], given[points[done].at]) }
+
     picked.push(left[point.at].take() else panic("a point is only ranked once"))
   }
 
