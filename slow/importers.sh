@@ -183,3 +183,17 @@ pub fn finish_generation(edit run: Optimiser<Int, F64>) -> Int {
 fn main() { Console.print("{larger(0, 1)}") }
 $larger
 EOF
+
+# No comparison may matter to such a proof, whatever it does and whatever else the program uses.
+while read -r body; do
+  comparing 'type Score = List<Int>' '[n, 1]' "$body" | proves "$body" 0
+  comparing 'type Score = List<Int>' '[n, 1]' "$body" | with_step | with_objective 'F64(s.sum())' |
+    proves "$body, with a step and an objective" 0
+done << 'EOF'
+a.sum() < b.sum()
+a.sum(x => x * x) <= b.sum(x => x * x)
+a[0] * b[1] < b[0] * a[1]
+a.sorted().reversed() < b.sorted().reversed()
+(a[0] - b[0]).floor_mod(3) == 1
+is_better(a[1..].list(), b[1..].list()) or a.first() == b.last()
+EOF
