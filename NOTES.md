@@ -12,7 +12,7 @@ These hold for any objectives, for every comparison that README.md allows, and w
 8. No trade-off is lost: every candidate that I've scored is on the front, or is dominated or equalled by one that is. Nothing on the front is dominated.
 9. No member of an island ranks above one that dominates it.
 10. The memory that's kept doesn't grow with the dominated candidates of past generations. The front itself has no limit.
-11. Using objectives, with or without a comparison, never makes my proof fail on a claim of the package.
+11. Using objectives, with or without a comparison, never makes my proof fail on a claim of the package. Nor does any comparison, or being handed an optimiser that I never start, if my claims don't rest on the package's.
 12. The violation that I'm shown for a candidate is never rounded.
 13. Without a step, each seed gives the same candidates and answers as it did before there were steps.
 

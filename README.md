@@ -194,9 +194,17 @@ The rest need [a consistent order](#what-a-comparison-has-to-meet). The two stoc
 - What's said of a scored candidate is proved for `score`. That `score_pending` gives each candidate the answer that your function returned is only tested.
 - `advance` may still panic in four ways. It does if a custom selection picks a rank that no member has, if schemes or operators are nested deeply enough to fill the stack, or after 2^56 candidates. It also would if a weighted choice found nothing to choose, and it's only tested that this can't happen. Running out of memory isn't covered.
 
+### Your own proof
+
+If your claims don't rest on the package's, your proof doesn't depend on what your comparison does.
+
+A claim that does rest on them, such as one about what `advance` leaves pending, has them proved again for your comparison. That can fail if the comparison loops, sums a list or has arithmetic that could overflow. Work its key out as you score, make that the score, and use `lower_is_better` or `higher_is_better`.
+
+What's claimed of the order of an island's members starts from `has_sound_members()`. That's proved of a new optimiser, and every method keeps it, so carry it through your own claims as you would `obeys_constraints()`.
+
 ### What's only tested
 
-- That a program which imports the package passes its own proof, with objectives, a comparison or both, and with a step. slow/importers.sh tries that. One that uses an optimiser but never starts one can fail on a claim of the package, after several minutes. If yours does, have it call `new` or `with_objectives`.
+- That a program which imports the package passes its own proof, with objectives, a comparison or both, and with a step, even if it's only handed an optimiser. slow/importers.sh tries that, with comparisons that overflow, sum, loop and recurse. See [Your own proof](#your-own-proof).
 - Who survives on an island besides its best, that migrants do move when they're due, and which routes `:random` draws. Generated runs compare these with a plain model, under generated consistent orders and objectives. That covers the order within a layer, and that the layers come one after another.
 - That the front is in order, that it lists only the lowest id of equal candidates, and that `best()` is its first.
 - That an island breeds from its own members, by its own selection and operator, with random numbers of its own.

@@ -89,9 +89,6 @@ pub type Optimiser<C: Owned + Copy, S: Owned + Copy + Equal> {
   claim every kept in @earlier_front { goals.is_rankable(kept.score, @goal) }
   claim @batch.has_rankable_scores(@goal)
 
-  // No member has a NaN, or ranks above one that dominates it.
-  claim migrations.have_sound_members(@populations, @goal)
-
   // These keep `advance` from panicking. An island with no candidate might have nobody to breed.
   claim not @populations.is_empty() and @batch.covers_islands(@populations.size)
   claim migrations.stays_within(@migration.pattern, @populations.size)
@@ -99,6 +96,13 @@ pub type Optimiser<C: Owned + Copy, S: Owned + Copy + Equal> {
   // Every candidate that's handed out has been repaired, and then measured.
   claim every pub method {
     if (old self).obeys_constraints() { @obeys_constraints() }
+  }
+
+  // No member has a NaN, or ranks above one that dominates it. This can't be claimed of the type,
+  // since every importer has to prove such a claim, and would have to follow a sort by its own
+  // comparison to do so.
+  claim every pub method {
+    if (old self).has_sound_members() { @has_sound_members() }
   }
 
 // `is_better(a, b)` says whether score a is better than score b. It has to be a consistent order,
@@ -326,7 +330,7 @@ pub fn Optimiser.members(self, island: Size) -> [Scored<C, S>] {
   require island < @island_count()
 
   claim identical(result, @populations[island].members[..])
-  claim if @goal.aim is :objectives(objectives) {
+  claim if @has_sound_members() and @goal.aim is :objectives(objectives) {
     ranking.respects_dominance(result, objectives, @goal.step)
   }
 
@@ -336,7 +340,7 @@ pub fn Optimiser.members(self, island: Size) -> [Scored<C, S>] {
 pub fn Optimiser.island_count(self) -> Size { @populations.size }
 
 // Ends this generation, moves migrants if it's time to, and breeds the next.
-pub fn Optimiser.advance(edit self) fails Waiting uses nothing {
+pub inline fn Optimiser.advance(edit self) fails Waiting uses nothing {
   claim fails == ((old self).waiting() > 0)
   claim if fails { identical(self, old self) } else { @generation == old @generation + 1 }
   claim @island_count() == (old self).island_count()
@@ -371,7 +375,7 @@ pub fn Optimiser.advance(edit self) fails Waiting uses nothing {
   claim before migrations.migrate(settings, _, _, _) { identical(settings, old @migration) }
 
   // Whether or not they move, an island's best is as good as it was, and as each of its children.
-  claim if succeeds and @has_consistent_order() {
+  claim if succeeds and @has_consistent_order() and (old self).has_sound_members() {
     every at in 0..@island_count() { (old self).is_matched_by(@populations[at], at) }
   }
 
@@ -384,10 +388,21 @@ pub fn Optimiser.advance(edit self) fails Waiting uses nothing {
 
   if @batch.waiting > 0 { fail Waiting { count: @batch.waiting } }
 
+  @turn_over()
+}
+
+// Every importer has to prove that this keeps the type's claims, and would be made to prove any
+// other claim or step that's written here too. So those that follow a comparison stay in `advance`.
+inline fn Optimiser.turn_over(edit self) {
+  require @batch.waiting == 0
+
   @earlier_best = @batch.best(@earlier_best.take(), @goal)
   if @goal.aim is :objectives(objectives) {
     @earlier_front = @batch.front(@earlier_front, objectives, @goal.step)
   }
+
+  prove if @earlier_best is some(best) { goals.is_rankable(best.score, @goal) }
+  prove every kept in @earlier_front { goals.is_rankable(kept.score, @goal) }
 
   @generation = Size.of(@generation + 1) else counter_is_full()
   first_id = Size.of(@batch.next_id()) else counter_is_full()
@@ -395,22 +410,11 @@ pub fn Optimiser.advance(edit self) fails Waiting uses nothing {
   var results = ended.into_results(@populations.size)
 
   prove every own in results { ranking.are_rankable(own.scored, @goal) }
+  prove every own in results { not (own.scored.is_empty() and own.failed.is_empty()) }
   admit_children(edit @populations, edit results, @goal)
-  prove migrations.have_sound_members(@populations, @goal)
-  spec admitted = @populations
-  prove every at in 0..admitted.size {
-    if ranking.is_consistent(@goal) { (old self).is_matched_by(admitted[at], at) }
-  }
 
   if @generation % @migration.interval == 0 {
     migrations.migrate(@migration, edit @populations, @goal, edit @migration_rng)
-  }
-
-  prove migrations.have_sound_members(@populations, @goal)
-  prove every at in 0..admitted.size {
-    if ranking.is_consistent(@goal) { (old self).is_matched_by(@populations[at], at) }
-  } by {
-    island.lead_carries_over(@populations[at], admitted[at], @goal)
   }
 
   @batch = breed_batch(first_id, edit @populations, results, @constraints)
@@ -437,6 +441,7 @@ spec fn Optimiser.is_start_of(
   identical(@goal, goal)
     and identical(@constraints, constraints)
     and @obeys_constraints()
+    and @has_sound_members()
     and identical(@migration, migration)
     and @island_count() == islands.size
     and (every at, settings in islands {
@@ -449,6 +454,10 @@ spec fn Optimiser.is_start_of(
 pub spec fn Optimiser.is_pending(self, id: Id) -> Bool { @batch.is_waiting_for(id) }
 
 pub spec fn Optimiser.obeys_constraints(self) -> Bool { @batch.obeys(@constraints) }
+
+pub spec fn Optimiser.has_sound_members(self) -> Bool {
+  migrations.have_sound_members(@populations, @goal)
+}
 
 pub spec fn Optimiser.hands_out(self, entry: Entry<C>) -> Bool { @batch.has_waiting(entry) }
 

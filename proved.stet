@@ -197,7 +197,7 @@ pub fn feasible_means_every_measure_is_met(
 
 // Once a generation has been answered, it can always move on.
 pub fn can_always_advance(edit optimiser: Optimiser<Text, Int>) {
-  proved require optimiser.waiting() == 0
+  proved require optimiser.waiting() == 0 and optimiser.has_sound_members()
 
   claim succeeds and optimiser.waiting() > 0
   claim terminates

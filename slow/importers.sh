@@ -171,6 +171,17 @@ sums | proves "sums" 0
 sums_by_loop | proves "sums by a loop" 0
 first_difference | proves "the first difference" 0
 
+{
+  comparing 'type Score = Int' '100 * n + 1' 'a < b' |
+    sed 's/run\.advance()/end_generation(edit run)/'
+  echo '
+fn end_generation(edit run: Optimiser<Int, Score>) {
+  claim if succeeds { not run.pending().is_empty() }
+
+  run.advance()
+}'
+} | proves "a key in the score, and a claim that rests on the package's" 0
+
 proves "a helper that never starts a run" 0 << EOF
 import local/genetic { Optimiser }
 

@@ -142,27 +142,59 @@ pub fn Batch.best<C: Owned + Copy, S: Owned + Copy + Equal>(
     }
   }
 
-  var best = earlier_best
+  at = @find_best(earlier_best, goal) else return earlier_best
+  :scored(best) = @slots[at] else panic("only a scored candidate can be the best")
+  best
+}
+
+// Returns the position of the best scored candidate, or none if none outranks `earlier`. It's apart
+// from `best`, so that an importer can see that the best was scored without following a comparison.
+fn Batch.find_best<C: Owned + Copy, S: Owned + Copy + Equal>(
+  self,
+  earlier: Scored<C, S>?,
+  goal: Goal<S>,
+) -> Size? {
+  spec is_orderly = is_transitive(goal)
+    and @has_rankable_scores(goal)
+    and if earlier is some(scored) { is_rankable(scored.score, goal) }
+
+  claim if result is some(at) { at < @slots.size and @slots[at] is :scored(_) }
+  claim if is_orderly {
+    every rival: Scored<C, S> {
+      if is_rankable(rival.score, goal)
+          and (is_as_good(earlier, rival, goal) or @has_scored(rival)) {
+        is_as_good(@leader(result, earlier), rival, goal)
+      }
+    }
+  }
+
+  var best: Size? = none
   for at, slot in @slots {
+    invariant if best is some(done) { done < at and @slots[done] is :scored(_) }
     invariant if is_orderly {
       every rival: Scored<C, S> {
         if is_rankable(rival.score, goal)
             and (is_as_good(earlier, rival, goal) or holds(@slots[..at], rival)) {
-          is_as_good(best, rival, goal)
+          is_as_good(@leader(best, earlier), rival, goal)
         }
       }
     }
 
     :scored(scored) = slot else continue
-    if best is some(leader)
+    if @leader(best, earlier) is some(leader)
         and not outranks(scored, leader, goal.step, (a, b) => goal.prefers(a, b)) {
       continue
     }
 
-    best = scored
+    best = at
   }
 
   best
+}
+
+fn Batch.leader(self, at: Size?, earlier: Scored<C, S>?) -> read Scored<C, S>? {
+  if at is some(found) and @slots.get(found) is some(:scored(scored)) { return scored }
+  if earlier is some(scored) { scored } else { none }
 }
 
 // Returns the front of `earlier` and this batch's scored candidates. As in `best`, a tie goes to

@@ -39,7 +39,9 @@ pub type Population<C: Owned, S: Owned + Equal> {
   // The best comes first.
   pub readonly members: List<Scored<C, S>>,
 }
-  claim @members.size <= @size
+  claim every method {
+    if old @members.size <= old @size { @members.size <= @size }
+  }
 
 pub fn Population.new<C: Owned + Copy, S: Owned + Equal>(
   island: Island<C>,
@@ -74,8 +76,12 @@ pub fn Population.admit<C: Owned + Copy, S: Owned + Copy + Equal>(
   take newcomers: List<Scored<C, S>>,
   goal: Goal<S>,
 ) {
-  claim @members.size == min(@size, old @members.size + (old newcomers).size)
+  claim if old @members.size <= @size {
+    @members.size == min(@size, old @members.size + (old newcomers).size)
+  }
+
   claim @has_admitted(old self, old newcomers, goal)
+  claim if is_consistent(goal) { @has_kept_best(old self, old newcomers, goal) }
 
   // Room depends on who else is there, so ranking the survivors again could change their order.
   if newcomers.is_empty() and goal.aim is :objectives(_) { return }
@@ -84,6 +90,10 @@ pub fn Population.admit<C: Owned + Copy, S: Owned + Copy + Equal>(
 
   // Newcomers go first so that they win ties, which lets a population drift across a plateau.
   newcomers.append(replace(edit @members, []))
+  prove every scored in newcomers {
+    is_among(scored, old newcomers) or is_among(scored, old @members)
+  }
+
   @members = best_of(newcomers, @size, goal)
 }
 
@@ -198,12 +208,30 @@ pub spec fn Population.has_admitted(
     })
     and if are_sound(before.members, goal) and are_rankable(newcomers, goal) {
       are_sound(@members, goal)
-        and if is_consistent(goal) {
-          follows_comparison(@members, goal)
-            and @is_led_as_well_as(before, goal)
-            and every newcomer in newcomers { is_as_good(@members.first(), newcomer, goal) }
-        }
     }
+}
+
+// Whether the best hasn't got worse, and no newcomer that's better than it has been turned away.
+pub spec fn Population.has_kept_best(
+  self,
+  before: Population<C, S>,
+  newcomers: [Scored<C, S>],
+  goal: Goal<S>,
+) -> Bool {
+  if are_sound(before.members, goal) and are_rankable(newcomers, goal) {
+    follows_comparison(@members, goal)
+      and @is_led_as_well_as(before, goal)
+      and every newcomer in newcomers { is_as_good(@members.first(), newcomer, goal) }
+  }
+}
+
+// Whether the first member is as good as any candidate that the first one was `before`.
+pub spec fn Population.matches_all_of(self, before: Population<C, S>, goal: Goal<S>) -> Bool {
+  every rival: Scored<C, S> {
+    if is_rankable(rival.score, goal) and is_as_good(before.members.first(), rival, goal) {
+      is_as_good(@members.first(), rival, goal)
+    }
+  }
 }
 
 // An island that's led as well as before is still led by one as good as any that its leader was.
@@ -215,9 +243,5 @@ pub proof fn lead_carries_over<C: Owned, S: Owned + Equal>(
   require is_consistent(goal) and after.is_led_as_well_as(before, goal)
   require are_rankable(after.members, goal) and are_rankable(before.members, goal)
 
-  claim every rival: Scored<C, S> {
-    if is_rankable(rival.score, goal) and is_as_good(before.members.first(), rival, goal) {
-      is_as_good(after.members.first(), rival, goal)
-    }
-  }
+  claim after.matches_all_of(before, goal)
 }

@@ -2,12 +2,12 @@
 
 import random { Rng }
 import ./goal { Goal }
-import ./island { Population }
+import ./island { Population, lead_carries_over }
 import ./ranking {
   Id, Scored, are_rankable, are_sound, follows_comparison, is_among, is_consistent,
 }
 import ./selection { Count }
-import ./tradeoffs { are_valued }
+import ./tradeoffs { are_valued, have_values }
 
 // The positions of the island that sends migrants and the one that receives them.
 pub type Route = (Size, Size)
@@ -103,12 +103,25 @@ pub fn migrate<C: Owned + Copy, S: Owned + Copy + Equal>(
     }
   }
 
+  claim every at in 0..populations.size {
+    if is_consistent(goal) and have_sound_members(old populations, goal) {
+      populations[at].matches_all_of((old populations)[at], goal)
+    }
+  } by {
+    lead_carries_over(populations[at], (old populations)[at], goal)
+  }
+
   network = network_of(migration.pattern, populations.size, edit rng)
   var residents =
     populations.map(population => Set<Id>.of(population.members.map(member => member.id)))
 
   // All of the migrants leave before any arrive, so none travels two routes at once.
   leavers = leavers_of(populations, migration.migrants, network, residents)
+  spec has_values = every population in old populations { have_values(population.members, goal) }
+  prove if has_values {
+    every own in leavers { have_values(own, goal) }
+  }
+
   spec is_sound = have_sound_members(old populations, goal)
 
   // They were members, so none has a NaN.
@@ -119,13 +132,7 @@ pub fn migrate<C: Owned + Copy, S: Owned + Copy + Equal>(
   // They're copied for one island at a time, since there may be far more routes than islands.
   for to, edit population in populations {
     invariant if is_sound {
-      every done in 0..to {
-        are_sound(populations[done].members, goal)
-          and if is_consistent(goal) {
-            follows_comparison(populations[done].members, goal)
-              and populations[done].is_led_as_well_as((old populations)[done], goal)
-          }
-      }
+      every done in 0..to { are_sound(populations[done].members, goal) }
     }
 
     newcomers = arrivals(replace(edit residents[to], Set()), network.senders_to(to), leavers)
@@ -133,6 +140,10 @@ pub fn migrate<C: Owned + Copy, S: Owned + Copy + Equal>(
     // This is what `admit` needs in order to keep the island sound.
     prove if is_sound {
       are_sound(population.members, goal) and are_rankable(newcomers, goal)
+    }
+
+    prove if has_values {
+      have_values(newcomers, goal) and have_values(population.members, goal)
     }
 
     population.admit(newcomers, goal)
@@ -157,7 +168,17 @@ fn leavers_of<C: Owned + Copy, S: Owned + Copy + Equal>(
   var receivers = List.filled_by(populations.size, _ => List<Size>())
   if network is :listed(senders) {
     for to, own in senders {
-      for from in own { receivers[from].push(to) }
+      invariant every listed in receivers {
+        every other in listed { other < to }
+      }
+
+      for from in own {
+        invariant every listed in receivers {
+          every other in listed { other <= to }
+        }
+
+        receivers[from].push(to)
+      }
     }
   }
 

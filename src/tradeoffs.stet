@@ -12,12 +12,7 @@ import ./staircase { Cost }
 
 // Whether each objective, if there are any, makes a number of each of these scores.
 pub fn are_valued<C: Owned, S: Owned>(group: [Scored<C, S>], goal: Goal<S>) -> Bool {
-  claim result
-    == if goal.aim is :objectives(objectives) {
-      every scored in group { has_values(scored.score, objectives) }
-    } else {
-      true
-    }
+  claim result == have_values(group, goal)
 
   :objectives(objectives) = goal.aim else return true
   group.all(scored => can_value(scored.score, objectives))
@@ -158,6 +153,11 @@ pub fn undominated<C: Owned, S: Owned>(
   }
 
   front.map(point => group[point.at])
+}
+
+pub spec fn have_values<C: Owned, S: Owned>(group: [Scored<C, S>], goal: Goal<S>) -> Bool {
+  :objectives(objectives) = goal.aim else return true
+  every scored in group { has_values(scored.score, objectives) }
 }
 
 pub spec fn is_on<C: Owned, S: Owned>(scored: Scored<C, S>, front: Front<C, S>) -> Bool {

@@ -4,6 +4,7 @@ import ./batch { Batch, Results }
 import ./constraint { Constraint }
 import ./goal { Goal }
 import ./island { Population }
+import ./ranking { is_consistent }
 import ./tradeoffs { are_valued }
 
 // Moves each island's scored candidates out of `results`, and into its population.
@@ -19,6 +20,12 @@ pub fn admit_children<C: Owned + Copy, S: Owned + Copy + Equal>(
   claim every at in 0..populations.size {
     populations[at].has_admitted((old populations)[at], (old results)[at].scored, goal)
       and identical(results[at].failed, (old results)[at].failed)
+  }
+
+  claim if is_consistent(goal) {
+    every at in 0..populations.size {
+      populations[at].has_kept_best((old populations)[at], (old results)[at].scored, goal)
+    }
   }
 
   for at, edit population in populations {

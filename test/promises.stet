@@ -13,6 +13,7 @@ fn step_up(edit number: Int, edit _rng: Rng) { number += 1 }
 
 fn start() -> Run {
   claim succeeds
+  claim if succeeds { result.has_sound_members() }
   claim if succeeds { result.has_consistent_order() and result.obeys_constraints() }
   claim if succeeds {
     result.island_count() == 1 and result.violation_step() is none
@@ -52,6 +53,7 @@ fn advance(edit run: Run) {
   claim if succeeds { run.waiting() > 0 }
   claim identical(run.violation_step(), (old run).violation_step())
   claim if (old run).obeys_constraints() { run.obeys_constraints() }
+  claim if (old run).has_sound_members() { run.has_sound_members() }
   claim every scored: Member {
     if (old run).has_weighed(scored) { run.has_weighed(scored) }
   }
@@ -82,7 +84,7 @@ fn front(run: Run) -> List<Member> {
 }
 
 fn members(run: Run) -> [Member] {
-  claim if not run.objectives().is_empty() {
+  claim if run.has_sound_members() and not run.objectives().is_empty() {
     every member in result {
       run.grade_of(result[0].violation) <= run.grade_of(member.violation)
     }
