@@ -198,7 +198,7 @@ The rest need [a consistent order](#what-a-comparison-has-to-meet). The two stoc
 
 If your claims don't rest on the package's, your proof doesn't depend on what your comparison does.
 
-A claim that does rest on them, such as one about what `advance` leaves pending, has them proved again for your comparison. That can fail if the comparison loops, sums a list or has arithmetic that could overflow. Work its key out as you score, make that the score, and use `lower_is_better` or `higher_is_better`.
+A claim that does rest on them, such as one about what `advance` leaves pending, has them proved again for your comparison. That takes a minute or two for weighted faults or a loop over two lists, but it can stall or fail for a comparison that sums a list of whole numbers. If it does, work the key out as you score, make that the score, and compare with `<`. slow/importers.sh tries that too.
 
 What's claimed of the order of an island's members starts from `has_sound_members()`. That's proved of a new optimiser, and every method keeps it, so carry it through your own claims as you would `obeys_constraints()`.
 
