@@ -1,3 +1,6 @@
+import sim
+import tasks
+
 expect lower_is_better(1.5, 2.0) and not lower_is_better(2, 2)
 expect higher_is_better((2, 0), (1, 9)) and not higher_is_better(2, 2)
 
@@ -268,12 +271,66 @@ test "random routes follow the seed, and are drawn afresh each time" {
   expect runs[0].any(origins => origins != runs[0][0])
 }
 
+// Each starter is its own score, and every child is marked failed.
+fn end_without_children(edit optimiser: Optimiser<Int, Int>) {
+  is_first = optimiser.generation == 0
+  optimiser.score_pending(n => if is_first { n } else { none })
+  optimiser.advance()
+}
+
+test "the worst member makes room for a migrant, even if it's being sent again itself" {
+  islands = [
+    Island<Int> { starters: [1, 2], operator: :sequence([]), size: 3, elites: 2 },
+    Island<Int> { starters: [5, 6], operator: :sequence([]) },
+  ]
+
+  migration = Migration { pattern: :routes([(1, 0)]), interval: 1, migrants: 2 }
+  var optimiser = Optimiser<Int, Int>.new(islands, lower_is_better, 1, [], migration)
+  for worst in [5, 6, 5] {
+    end_without_children(edit optimiser)
+    expect optimiser.members(0).map(member => member.score) == [1, 2, worst]
+  }
+}
+
+test "a migrant leaves if one receiver lacks it, though another already has it" {
+  islands = [1, 2, 3].map(n => Island<Int> { starters: [n], operator: :sequence([]) })
+  migration = Migration { pattern: :routes([(0, 1), (1, 0), (1, 2)]), interval: 1 }
+  var optimiser = Optimiser<Int, Int>.new(islands, lower_is_better, 1, [], migration)
+  for expected in [[0, 0, 1], [0, 0, 0]] {
+    end_without_children(edit optimiser)
+    expect [0, 1, 2].flat_map(at => optimiser.members(at).map(member => member.id)) == expected
+  }
+
+  expect optimiser.members(2)[0].island == 0
+}
+
 test "a route has to join islands that exist" {
   islands = [island_from([1]), island_from([2])]
   migration = Migration { pattern: :routes([(0, 2)]) }
   expect Optimiser<Int, Int>.new(islands, lower_is_better, 1, [], migration) fails :unknown_island(
     2
   )
+}
+
+fn setup_error(islands: [Island<Int>], take migration: Migration) -> Text {
+  _ = Optimiser<Int, Int>.new(islands, lower_is_better, 1, [], migration) catch e { return "{e}" }
+  "started"
+}
+
+test "of several faults in the settings, the same one is always reported" {
+  migration = Migration { pattern: :routes([(0, 1), (5, 2), (9, 0)]) }
+  expect setup_error([island_from([1]), island_from([])], migration)
+    == "a migration route names island 5, which doesn't exist"
+  expect setup_error([], migration) == "an optimiser needs at least one island"
+  expect Optimiser<Int, Int>.with_objectives([], [], 1, [], migration) fails NoObjectives(e)
+    and "{e}" == "an optimiser needs at least one objective"
+}
+
+test "asking for the members of an island that isn't there panics" {
+  sim.allow_panics(1)
+  expect tasks.isolated(() => start([island_from([1])]).members(1).size) fails tasks.StopReport {
+    ..,
+  }
 }
 
 fn dominates(a: (Int, Int), b: (Int, Int)) -> Bool { a.0 <= b.0 and a.1 <= b.1 and a != b }
@@ -305,6 +362,15 @@ test "a NaN never gets in among the scores that a stock order has to rank" {
   optimiser.score(1, F64.infinity())
   optimiser.advance()
   expect optimiser.members(0).map(member => member.id) == [2, 0]
+}
+
+test "scoring stops at a NaN, and leaves that candidate and the later ones pending" {
+  scores: List<F64?> = [5.0, none, F64.nan(), 1.0]
+  var optimiser = Optimiser<Int, F64>.new([island_from([0, 1, 2, 3])], lower_is_better, 1)
+  expect optimiser.score_pending(at => scores[at]) fails :not_a_number(2)
+  expect optimiser.pending().map(entry => entry.id) == [2, 3] and optimiser.best()?.id == 0
+  expect optimiser.advance() fails Waiting(e) and "{e}" == "still waiting for 2 scores"
+  expect optimiser.score(4, F64.nan()) fails Refusal(e) and "{e}" == "no candidate has the id 4"
 }
 
 data Crashed {}

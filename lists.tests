@@ -24,6 +24,7 @@ expect crosses("abc", "ABC", two_point) == ["ABC", "ABc", "Abc", "aBC", "aBc", "
 expect crosses("ab", "AB", uniform) == ["AB", "Ab", "aB", "ab"]
 expect crosses("abc", "cba", order_crossover) == ["abc", "acb", "bac", "cba"]
 expect crosses("aba", "aba", order_crossover) == ["aba"]
+expect crosses("1234", "43", order_crossover) == ["1234", "1243", "1432", "3124", "4132", "4231"]
 expect outcomes("abc", swap_two) == ["acb", "bac", "cba"]
 expect outcomes("abcd", reverse_run) == ["abdc", "acbd", "adcb", "bacd", "cbad", "dcba"]
 

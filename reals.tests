@@ -1,4 +1,6 @@
 import random
+import sim
+import tasks
 
 const narrow_and_wide = [Range { low: 0.0, high: 1.0 }, Range { low: -50.0, high: 50.0 }]
 
@@ -34,4 +36,19 @@ test "clamp brings any gene into any range" (gene: F64, range: Range, seed: Int)
   var rng = random.new(seed), genes: List<F64> = [gene, 0.0 / 0.0, F64.infinity()]
   clamp(edit genes, edit rng, [range; 3])
   expect genes.all(clamped => range.low <= clamped <= range.high)
+}
+
+type Call = blend | gaussian | clamp
+
+test "two genes with a mate of one, or with one range, panic" {
+  call = each(Call.all)
+  sim.allow_panics(1)
+  expect tasks.isolated(() => {
+    var rng = random.new(1), genes: List<F64> = [0.25, 0.5]
+    match call {
+      :blend => blend(edit genes, [0.5], edit rng, 0.5)
+      :gaussian => gaussian(edit genes, edit rng, narrow_and_wide[..1], 0.1, 0.5)
+      :clamp => clamp(edit genes, edit rng, narrow_and_wide[..1])
+    }
+  }) fails tasks.StopReport { .. }
 }

@@ -109,6 +109,21 @@ test "very large violations stay in order, however small the step" {
   expect members_of([(2e300, 2), (F64.infinity(), 1), (1e300, 3)], 1e-300) == [2, 0, 1]
 }
 
+test "a measure's NaN ties with an infinite violation, and is shown as one" {
+  island = island_of([(F64.infinity(), 2), (F64.nan(), 1), (1e308, 9)])
+  var run = Run<Int>.new(
+    [island],
+    genetic.lower_is_better,
+    1,
+    [:measure(first_break<Int>)],
+    violation_step: each(none, 0.5),
+  )
+
+  end_generation(edit run)
+  expect ids(run.members(0)) == [2, 1, 0]
+  expect run.members(0).map(member => member.violation) == [1e308, F64.infinity(), F64.infinity()]
+}
+
 test "a step has to be finite and above 0" {
   step = each(0.0, -0.0, -1.0, F64.infinity(), F64.nan())
   expect ViolationStep.of(step) is none
@@ -155,6 +170,32 @@ test "very large violations stay in order with objectives too" {
   var run = start_with_objectives([island], 1e-300)
   end_generation(edit run)
   expect ids(run.front()) == [2] and ids(run.members(0)) == [2, 0, 1]
+}
+
+type Four = [Int; 4]
+
+fn item(score: Four, at: Size) -> F64 { F64(score[at]) }
+
+// Returns the ids of the front and of the members.
+fn with_four_objectives(step: ViolationStep?) -> (List<Int>, List<Int>) {
+  island = island_of<Four>([
+    (1.2, [1, 1, 1, 2]),
+    (1.0, [1, 1, 1, 2]),
+    (1.0, [2, 2, 2, 1]),
+    (1.0, [2, 2, 2, 2]),
+    (1.0, [2, 2, 2, 1]),
+  ])
+
+  objectives = List.filled_by(4, at => Objective<Four>.lower(item(_, at)))
+  var run =
+    Run<Four>.with_objectives([island], objectives, 1, measures<Four>(), violation_step: step)
+  end_generation(edit run)
+  (ids(run.front()), ids(run.members(0)))
+}
+
+test "equal scores are only repeats if their violations count as equal too" {
+  expect with_four_objectives(none) == ([1, 2], [1, 2, 4, 3, 0])
+  expect with_four_objectives(1.0) == ([0, 2], [0, 2, 1, 4, 3])
 }
 
 test "a run with objectives refuses the same steps" {
