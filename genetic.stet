@@ -11,6 +11,7 @@ import ./src/grade
 import ./src/turnover { admit_children, breed_batch }
 import ./src/island { Population }
 import ./src/migration as migrations
+import ./src/network
 import ./src/operator
 import ./src/ranking
 import ./src/selection
@@ -33,8 +34,8 @@ pub type Operator<C: Owned> = operator.Operator<C>
 pub type Constraint<C: Owned> = constraint.Constraint<C>
 pub type Island<C: Owned> = island.Island<C>
 pub type Migration = migrations.Migration
-pub type Pattern = migrations.Pattern
-pub type Route = migrations.Route
+pub type Pattern = network.Pattern
+pub type Route = network.Route
 
 // The two usual comparisons. They work on numbers, and on tuples of them, which compare from the
 // left.
@@ -91,7 +92,7 @@ pub type Optimiser<C: Owned + Copy, S: Owned + Copy + Equal> {
 
   // These keep `advance` from panicking. An island with no candidate might have nobody to breed.
   claim not @populations.is_empty() and @batch.covers_islands(@populations.size)
-  claim migrations.stays_within(@migration.pattern, @populations.size)
+  claim network.stays_within(@migration.pattern, @populations.size)
 
   // Every candidate that's handed out has been repaired, and then measured.
   claim every pub method {
@@ -176,7 +177,7 @@ fn set_up<C: Owned + Copy, S: Owned + Copy + Equal>(
   }
 
   if islands.is_empty() { fail :no_islands }
-  if migrations.unknown_island(migration.pattern, islands.size) is some(at) {
+  if network.unknown_island(migration.pattern, islands.size) is some(at) {
     fail :unknown_island(at)
   }
 
@@ -427,7 +428,7 @@ fn counter_is_full() -> never { panic("a run can't have more than 2^56 candidate
 spec fn can_start<C: Owned>(islands: [Island<C>], migration: Migration) -> Bool {
   not islands.is_empty()
     and islands.all(settings => not settings.starters.is_empty())
-    and migrations.stays_within(migration.pattern, islands.size)
+    and network.stays_within(migration.pattern, islands.size)
 }
 
 // Whether the optimiser has these settings, and nothing has been scored.
@@ -529,8 +530,7 @@ spec fn Optimiser.has_on_island(self, at: Int, scored: Scored<C, S>) -> Bool {
 // Whether this is on the island `to`, or on one that the pattern lets send to it.
 spec fn Optimiser.can_reach(self, to: Int, scored: Scored<C, S>) -> Bool {
   @has_on_island(to, scored) or any from in 0..@island_count() {
-    migrations.allows(@migration.pattern, @island_count(), from, to)
-      and @has_on_island(from, scored)
+    network.allows(@migration.pattern, @island_count(), from, to) and @has_on_island(from, scored)
   }
 }
 

@@ -3,22 +3,12 @@
 import random { Rng }
 import ./goal { Goal }
 import ./island { Population, lead_carries_over }
+import ./network as networks { Network, Pattern, allows, network_of, unknown_island }
 import ./ranking {
   Id, Scored, are_rankable, are_sound, follows_comparison, is_among, is_consistent,
 }
 import ./selection { Count }
 import ./tradeoffs { are_valued, have_values }
-
-// The positions of the island that sends migrants and the one that receives them.
-pub type Route = (Size, Size)
-
-pub type Pattern =
-  // Each island sends to the next, and the last to the first.
-  | ring
-  | all_to_all
-  // Each island sends to one other, which is drawn afresh each time.
-  | random
-  | routes(List<Route>)
 
 pub data Migration {
   pattern: Pattern = :ring,
@@ -28,50 +18,6 @@ pub data Migration {
 
   // How many of an island's best are sent along each route. With 0, the islands never mix.
   migrants: Size = 1,
-}
-
-// Returns an island that the pattern names, but that isn't one of the `island_count`.
-pub fn unknown_island(pattern: Pattern, island_count: Size) -> Size? {
-  claim (result is none) == stays_within(pattern, island_count)
-
-  :routes(routes) = pattern else return none
-  routes.map(((from, to)) => max(from, to)).first_where(island => island >= island_count)
-}
-
-// Who sends to whom in one migration. `listed` has each island's senders, and `complete` has the
-// number of islands, since a list of all their pairs could be far larger than the population.
-type Network = listed(List<List<Size>>) | complete(Size)
-
-fn network_of(pattern: Pattern, island_count: Size, edit rng: Rng) -> Network {
-  require unknown_island(pattern, island_count) is none
-
-  claim match result {
-    :complete(count) => count == island_count and pattern is :all_to_all
-    :listed(senders) => senders.size == island_count and every to, own in senders {
-      every from in own { allows(pattern, island_count, from, to) }
-    }
-  }
-
-  var senders = List.filled_by(island_count, _ => List<Size>())
-  if island_count < 2 { return :listed(senders) }
-
-  match pattern {
-    :ring => for from in 0..island_count { senders[(from + 1) % island_count].push(from) }
-    :all_to_all => return :complete(island_count)
-    :random => for from in 0..island_count {
-      senders[(from + rng.between(1, island_count - 1)) % island_count].push(from)
-    }
-    :routes(routes) => for (from, to) in routes { senders[to].push(from) }
-  }
-
-  :listed(senders)
-}
-
-fn Network.senders_to(self, to: Size) -> List<Size> {
-  match self {
-    :listed(senders) => senders[to]
-    :complete(count) => List.filled_by(count, from => Size(from)).filter(from => from != to)
-  }
 }
 
 pub fn migrate<C: Owned + Copy, S: Owned + Copy + Equal>(
@@ -165,27 +111,9 @@ fn leavers_of<C: Owned + Copy, S: Owned + Copy + Equal>(
     }
   }
 
-  var receivers = List.filled_by(populations.size, _ => List<Size>())
-  if network is :listed(senders) {
-    for to, own in senders {
-      invariant every listed in receivers {
-        every other in listed { other < to }
-      }
-
-      for from in own {
-        invariant every listed in receivers {
-          every other in listed { other <= to }
-        }
-
-        receivers[from].push(to)
-      }
-    }
-  }
-
   List.filled_by(populations.size, from => {
-    populations[from].members.first_items(count).filter(migrant => match network {
-      :listed(_) => receivers[from].any(to => not residents[to].has(migrant.id))
-      :complete(_) => residents.any(present => not present.has(migrant.id))
+    populations[from].members.first_items(count).filter(migrant => {
+      network.sends_to_any(from, to => not residents[to].has(migrant.id))
     })
   })
 }
@@ -213,25 +141,11 @@ fn arrivals<C: Owned + Copy, S: Owned + Copy + Equal>(
   newcomers
 }
 
-pub spec fn stays_within(pattern: Pattern, island_count: Size) -> Bool {
-  :routes(routes) = pattern else return true
-  every route in routes { route.0 < island_count and route.1 < island_count }
-}
-
 pub spec fn have_sound_members<C: Owned, S: Owned + Equal>(
   populations: [Population<C, S>],
   goal: Goal<S>,
 ) -> Bool {
   every population in populations { are_sound(population.members, goal) }
-}
-
-// Whether the pattern ever sends migrants this way.
-pub spec fn allows(pattern: Pattern, island_count: Size, from: Int, to: Int) -> Bool {
-  match pattern {
-    :ring => from < island_count and to == if from == island_count - 1 { 0 } else { from + 1 }
-    :all_to_all | :random => from < island_count and to < island_count and from != to
-    :routes(routes) => any route in routes { route.0 == from and route.1 == to }
-  }
 }
 
 // Whether this is one of the best few on an island that may send to the island `to`.

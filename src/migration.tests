@@ -45,22 +45,3 @@ test "an island with no members receives migrants, and sends none" {
 test "a lone island has nowhere to send migrants" {
   expect migrated([[1, 2, 3]], each(:ring, :all_to_all, :random), 2) == [[1, 2, 3]]
 }
-
-test "random routes reach every other island" {
-  var rng = random.new(1), seen = Set<Route>()
-  for _ in 0..50 {
-    network = network_of(:random, 3, edit rng)
-    for to in 0..3 {
-      for from in network.senders_to(to) { seen.add((from, to)) }
-    }
-  }
-
-  expect seen.keys().sorted() == [(0, 1), (0, 2), (1, 0), (1, 2), (2, 0), (2, 1)]
-}
-
-test unknown_island {
-  :ring, 1                     => none
-  :routes([(0, 1), (1, 0)]), 2 => none
-  :routes([(0, 1), (2, 0)]), 2 => some(2)
-  :routes([(0, 5)]), 2         => some(5)
-}
