@@ -516,7 +516,7 @@ pub spec fn Optimiser.has_counted(self, scored: Scored<C, S>) -> Bool {
 // dominated or equalled by one on the front of the earlier ones.
 pub spec fn Optimiser.has_weighed(self, scored: Scored<C, S>) -> Bool {
   :objectives(objectives) = @goal.aim else return false
-  goals.has_values(scored.score, objectives)
+  goals.is_plottable(scored.score, objectives)
     and (@batch.has_scored(scored)
       or tradeoffs.is_covered(scored, @earlier_front, objectives, @goal.step))
 }

@@ -3,7 +3,7 @@
 import ./genetic { Constraint, Entry, Id, Objective, Operator, Optimiser, Rng, Scored, Selection }
 import ./src/choices
 import ./src/constraint { enforce, is_met }
-import ./src/goal { has_values }
+import ./src/goal { is_plottable }
 import ./src/grade { feasible_comes_first }
 import ./src/ranking { covers, dominates }
 import ./src/selection
@@ -63,7 +63,7 @@ pub fn best_is_never_lost(
   spec own_violation = start.pending()[at].violation
   spec own_grade = start.grade_of(own_violation)
 
-  claim succeeds == has_values(score, start.objectives())
+  claim succeeds == is_plottable(score, start.objectives())
   claim if succeeds {
     optimiser.best() is some(best)
       and start.grade_of(best.violation) <= own_grade
@@ -103,7 +103,7 @@ pub fn no_trade_off_is_lost(
   spec objectives = (old optimiser).objectives()
   spec step = (old optimiser).violation_step()
 
-  claim succeeds == has_values(score, objectives)
+  claim succeeds == is_plottable(score, objectives)
   claim if succeeds and optimiser.front() returns front {
     (any kept in front { covers(kept, result, objectives, step) })
       and every kept in front { not dominates(result, kept, objectives, step) }

@@ -1,4 +1,8 @@
 // What a run wants of its candidates.
+//
+// A score is *plottable* if no objective makes a NaN of it, so that it can become a Point. It's
+// *rankable* if it holds no NaN of its own either, and only such a score is accepted. Code tests
+// these by `can_plot` and `can_rank`, and claims by `is_plottable` and `is_rankable`.
 
 import ./grade { ViolationStep }
 
@@ -61,11 +65,13 @@ pub fn Goal.can_rank<S: Owned + Equal>(self, score: S) -> Bool {
   if score != score { return false }
 
   :objectives(objectives) = @aim else return true
-  can_value(score, objectives)
+  can_plot(score, objectives)
 }
 
-pub fn can_value<S: Owned>(score: S, objectives: [Objective<S>]) -> Bool {
-  claim result == has_values(score, objectives)
+// This is all that ranking by objectives needs. Unlike `can_rank`, it doesn't read the whole score,
+// so it's cheap enough for a `require`.
+pub fn can_plot<S: Owned>(score: S, objectives: [Objective<S>]) -> Bool {
+  claim result == is_plottable(score, objectives)
 
   objectives.all(objective => not objective.cost_of(score).is_nan())
 }
@@ -109,18 +115,17 @@ pub spec fn leads_on<S: Owned>(objectives: [Objective<S>], a: S, b: S) -> Bool {
   }
 }
 
-pub spec fn has_values<S: Owned>(score: S, objectives: [Objective<S>]) -> Bool {
+pub spec fn is_plottable<S: Owned>(score: S, objectives: [Objective<S>]) -> Bool {
   every objective in objectives { not objective.value(score).is_nan() }
 }
 
-// Whether a score holds no NaN, and no objective makes one of it. Any other is refused, so a
-// comparison is never asked about one.
+// Any other score is refused, so a comparison is never asked about one.
 pub spec fn is_rankable<S: Owned + Equal>(score: S, goal: Goal<S>) -> Bool {
-  score == score and if goal.aim is :objectives(objectives) { has_values(score, objectives) }
+  score == score and if goal.aim is :objectives(objectives) { is_plottable(score, objectives) }
 }
 
 pub proof fn leading_is_consistent<S: Owned>(objectives: [Objective<S>], a: S, b: S, c: S) {
-  require has_values(a, objectives) and has_values(b, objectives)
+  require is_plottable(a, objectives) and is_plottable(b, objectives)
 
   claim not (leads_on(objectives, a, b) and leads_on(objectives, b, a))
   claim if leads_on(objectives, a, c) { leads_on(objectives, a, b) or leads_on(objectives, b, c) }
@@ -129,7 +134,9 @@ pub proof fn leading_is_consistent<S: Owned>(objectives: [Objective<S>], a: S, b
 }
 
 proof fn one_leads_or_they_tie<S: Owned>(objectives: [Objective<S>], a: S, b: S, count: Int) {
-  require has_values(a, objectives) and has_values(b, objectives) and 0 <= count <= objectives.size
+  require is_plottable(a, objectives)
+    and is_plottable(b, objectives)
+    and 0 <= count <= objectives.size
 
   claim leads_on(objectives, a, b)
     or leads_on(objectives, b, a)

@@ -4,11 +4,11 @@ import random { Rng }
 import ./goal { Goal, is_rankable }
 import ./operator { Operator, breed }
 import ./ranking {
-  Scored, are_rankable, is_among, is_as_good, are_sound, follows_comparison, is_best_first,
-  is_consistent, outranks, respects_dominance,
+  Scored, are_rankable, are_sound, can_plot_all, follows_comparison, is_among, is_as_good,
+  is_best_first, is_consistent, outranks, respects_dominance,
 }
 import ./selection { Count, Selection }
-import ./tradeoffs { are_valued, best_in_layers }
+import ./tradeoffs { best_in_layers }
 
 pub data Island<C: Owned> {
   // The island's first batch.
@@ -103,7 +103,7 @@ fn best_of<C: Owned + Copy, S: Owned + Copy + Equal>(
   count: Count,
   goal: Goal<S>,
 ) -> List<Scored<C, S>> {
-  require are_valued(group, goal)
+  require can_plot_all(group, goal)
 
   spec given = old group
 

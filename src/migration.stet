@@ -5,10 +5,10 @@ import ./goal { Goal }
 import ./island { Population, lead_carries_over }
 import ./network as networks { Network, Pattern, allows, network_of, unknown_island }
 import ./ranking {
-  Id, Scored, are_rankable, are_sound, follows_comparison, is_among, is_consistent,
+  Id, Scored, are_plottable, are_rankable, are_sound, can_plot_all, follows_comparison, is_among,
+  is_consistent,
 }
 import ./selection { Count }
-import ./tradeoffs { are_valued, have_values }
 
 pub data Migration {
   pattern: Pattern = :ring,
@@ -27,7 +27,7 @@ pub fn migrate<C: Owned + Copy, S: Owned + Copy + Equal>(
   edit rng: Rng,
 ) {
   require unknown_island(migration.pattern, populations.size) is none
-  require populations.all(population => are_valued(population.members, goal))
+  require populations.all(population => can_plot_all(population.members, goal))
 
   claim every at, population in populations {
     every member in population.members {
@@ -63,9 +63,12 @@ pub fn migrate<C: Owned + Copy, S: Owned + Copy + Equal>(
 
   // All of the migrants leave before any arrive, so none travels two routes at once.
   leavers = leavers_of(populations, migration.migrants, network, residents)
-  spec has_values = every population in old populations { have_values(population.members, goal) }
-  prove if has_values {
-    every own in leavers { have_values(own, goal) }
+  spec all_plottable = every population in old populations {
+    are_plottable(population.members, goal)
+  }
+
+  prove if all_plottable {
+    every own in leavers { are_plottable(own, goal) }
   }
 
   spec is_sound = have_sound_members(old populations, goal)
@@ -88,8 +91,8 @@ pub fn migrate<C: Owned + Copy, S: Owned + Copy + Equal>(
       are_sound(population.members, goal) and are_rankable(newcomers, goal)
     }
 
-    prove if has_values {
-      have_values(newcomers, goal) and have_values(population.members, goal)
+    prove if all_plottable {
+      are_plottable(newcomers, goal) and are_plottable(population.members, goal)
     }
 
     population.admit(newcomers, goal)

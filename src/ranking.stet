@@ -1,6 +1,6 @@
 // Decides which of two scored candidates is the better one.
 
-import ./goal { Goal, Objective, is_rankable, leading_is_consistent }
+import ./goal { Goal, Objective, can_plot, is_plottable, is_rankable, leading_is_consistent }
 import ./grade { Violation, ViolationStep, grade_of, graded }
 
 // Ids count up from 0 in the order that candidates are handed out, and are never used twice.
@@ -38,6 +38,14 @@ pub fn outranks<C: Owned, S: Owned>(
 
   // Asking both ways makes a comparison that's written with <= see ties as one with < does.
   is_better(a.score, b.score) and not is_better(b.score, a.score)
+}
+
+// In a run with a comparison, there's nothing to plot, so this is true of any group.
+pub fn can_plot_all<C: Owned, S: Owned>(group: [Scored<C, S>], goal: Goal<S>) -> Bool {
+  claim result == are_plottable(group, goal)
+
+  :objectives(objectives) = goal.aim else return true
+  group.all(scored => can_plot(scored.score, objectives))
 }
 
 // Two scores tie if neither beats the other.
@@ -111,6 +119,11 @@ pub spec fn is_best_first<C: Owned, S: Owned>(ranked: [Scored<C, S>], goal: Goal
   every later in 0..ranked.size {
     every earlier in 0..later { is_as_good(ranked[earlier], ranked[later], goal) }
   }
+}
+
+pub spec fn are_plottable<C: Owned, S: Owned>(group: [Scored<C, S>], goal: Goal<S>) -> Bool {
+  :objectives(objectives) = goal.aim else return true
+  every scored in group { is_plottable(scored.score, objectives) }
 }
 
 pub spec fn are_rankable<C: Owned, S: Owned + Equal>(group: [Scored<C, S>], goal: Goal<S>) -> Bool {

@@ -1,7 +1,7 @@
 // Ranks scored candidates by objectives. The work is done on their points, so that objectives
 // aren't worked out again for every pair that's compared.
 
-import ./goal { Goal, Objective, can_value, has_values, leads_on }
+import ./goal { Objective, can_plot, is_plottable, leads_on }
 import ./grade { Grade, ViolationStep, grade_of, graded }
 import ./layer { front_of, in_layers }
 import ./point as geometry { Point }
@@ -9,14 +9,6 @@ import ./ranking {
   Scored, covers, dominates, is_among, respects_dominance, violates_equally, violates_less,
 }
 import ./staircase { Cost }
-
-// Whether each objective, if there are any, makes a number of each of these scores.
-pub fn are_valued<C: Owned, S: Owned>(group: [Scored<C, S>], goal: Goal<S>) -> Bool {
-  claim result == have_values(group, goal)
-
-  :objectives(objectives) = goal.aim else return true
-  group.all(scored => can_value(scored.score, objectives))
-}
 
 inline fn point_of<C: Owned, S: Owned>(
   scored: Scored<C, S>,
@@ -37,7 +29,7 @@ pub fn best_in_layers<C: Owned, S: Owned>(
   objectives: [Objective<S>],
   step: ViolationStep?,
 ) -> List<Scored<C, S>> {
-  require unranked.all(scored => can_value(scored.score, objectives))
+  require unranked.all(scored => can_plot(scored.score, objectives))
 
   spec group = old unranked
 
@@ -126,7 +118,7 @@ pub fn undominated<C: Owned, S: Owned>(
   objectives: [Objective<S>],
   step: ViolationStep?,
 ) -> Front<C, S> {
-  require group.all(shared => can_value(shared.score, objectives))
+  require group.all(shared => can_plot(shared.score, objectives))
 
   claim every kept in result { is_on(kept.value, group) }
   claim every shared in group { is_covered(shared.value, result, objectives, step) }
@@ -153,11 +145,6 @@ pub fn undominated<C: Owned, S: Owned>(
   }
 
   front.map(point => group[point.at])
-}
-
-pub spec fn have_values<C: Owned, S: Owned>(group: [Scored<C, S>], goal: Goal<S>) -> Bool {
-  :objectives(objectives) = goal.aim else return true
-  every scored in group { has_values(scored.score, objectives) }
 }
 
 pub spec fn is_on<C: Owned, S: Owned>(scored: Scored<C, S>, front: Front<C, S>) -> Bool {
@@ -225,13 +212,13 @@ pub proof fn cover_carries_over<C: Owned, S: Owned>(
   step: ViolationStep?,
 ) {
   require every shared in earlier {
-    has_values(shared.score, objectives)
+    is_plottable(shared.score, objectives)
       and is_covered(shared.value, front, objectives, step)
       and every kept in front { not dominates(shared.value, kept.value, objectives, step) }
   }
 
   claim every rival: Scored<C, S> {
-    if has_values(rival.score, objectives) and is_covered(rival, earlier, objectives, step) {
+    if is_plottable(rival.score, objectives) and is_covered(rival, earlier, objectives, step) {
       is_covered(rival, front, objectives, step)
         and every kept in front { not dominates(rival, kept.value, objectives, step) }
     }

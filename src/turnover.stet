@@ -4,8 +4,7 @@ import ./batch { Batch, Results }
 import ./constraint { Constraint }
 import ./goal { Goal }
 import ./island { Population }
-import ./ranking { is_consistent }
-import ./tradeoffs { are_valued }
+import ./ranking { can_plot_all, is_consistent }
 
 // Moves each island's scored candidates out of `results`, and into its population.
 pub fn admit_children<C: Owned + Copy, S: Owned + Copy + Equal>(
@@ -14,8 +13,8 @@ pub fn admit_children<C: Owned + Copy, S: Owned + Copy + Equal>(
   goal: Goal<S>,
 ) {
   require results.size == populations.size
-  require populations.all(population => are_valued(population.members, goal))
-  require results.all(own => are_valued(own.scored, goal))
+  require populations.all(population => can_plot_all(population.members, goal))
+  require results.all(own => can_plot_all(own.scored, goal))
 
   claim every at in 0..populations.size {
     populations[at].has_admitted((old populations)[at], (old results)[at].scored, goal)
