@@ -457,7 +457,7 @@ pub spec fn Optimiser.is_pending(self, id: Id) -> Bool { @batch.is_waiting_for(i
 pub spec fn Optimiser.obeys_constraints(self) -> Bool { @batch.obeys(@constraints) }
 
 pub spec fn Optimiser.has_sound_members(self) -> Bool {
-  migrations.have_sound_members(@populations, @goal)
+  island.have_sound_members(@populations, @goal)
 }
 
 pub spec fn Optimiser.hands_out(self, entry: Entry<C>) -> Bool { @batch.has_waiting(entry) }

@@ -188,6 +188,13 @@ pub fn Population.breed<C: Owned + Copy, S: Owned + Equal>(edit self, failed: [C
   List.filled_by(@children, _ => breed(@operator, parents, @selection, edit @rng))
 }
 
+pub spec fn have_sound_members<C: Owned, S: Owned + Equal>(
+  populations: [Population<C, S>],
+  goal: Goal<S>,
+) -> Bool {
+  every population in populations { are_sound(population.members, goal) }
+}
+
 // Whether the first member is as good as the first one was `before`, if there was one.
 pub spec fn Population.is_led_as_well_as(self, before: Population<C, S>, goal: Goal<S>) -> Bool {
   before.members.is_empty() or is_as_good(@members.first(), before.members[0], goal)

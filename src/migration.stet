@@ -2,11 +2,10 @@
 
 import random { Rng }
 import ./goal { Goal }
-import ./island { Population, lead_carries_over }
+import ./island { Population, have_sound_members, lead_carries_over }
 import ./network as networks { Network, Pattern, allows, network_of, unknown_island }
 import ./ranking {
-  Id, Scored, are_plottable, are_rankable, are_sound, can_plot_all, follows_comparison, is_among,
-  is_consistent,
+  Id, Scored, are_plottable, can_plot_all, follows_comparison, is_among, is_consistent,
 }
 import ./selection { Count }
 
@@ -49,6 +48,8 @@ pub fn migrate<C: Owned + Copy, S: Owned + Copy + Equal>(
     }
   }
 
+  // This follows from the claim above. `advance` needs it to show that an island's best is still as
+  // good as each of its children, and no step in `turn_over` may work that out.
   claim every at in 0..populations.size {
     if is_consistent(goal) and have_sound_members(old populations, goal) {
       populations[at].matches_all_of((old populations)[at], goal)
@@ -63,38 +64,15 @@ pub fn migrate<C: Owned + Copy, S: Owned + Copy + Equal>(
 
   // All of the migrants leave before any arrive, so none travels two routes at once.
   leavers = leavers_of(populations, migration.migrants, network, residents)
-  spec all_plottable = every population in old populations {
-    are_plottable(population.members, goal)
-  }
 
-  prove if all_plottable {
+  // `admit` would panic on a score that isn't plottable, so the proof that it doesn't needs this.
+  prove if (every before in old populations { are_plottable(before.members, goal) }) {
     every own in leavers { are_plottable(own, goal) }
   }
 
-  spec is_sound = have_sound_members(old populations, goal)
-
-  // They were members, so none has a NaN.
-  prove if is_sound {
-    every own in leavers { are_rankable(own, goal) }
-  }
-
-  // They're copied for one island at a time, since there may be far more routes than islands.
+  // Migrants are copied for one island at a time, since there may be far more routes than islands.
   for to, edit population in populations {
-    invariant if is_sound {
-      every done in 0..to { are_sound(populations[done].members, goal) }
-    }
-
     newcomers = arrivals(replace(edit residents[to], Set()), network.senders_to(to), leavers)
-
-    // This is what `admit` needs in order to keep the island sound.
-    prove if is_sound {
-      are_sound(population.members, goal) and are_rankable(newcomers, goal)
-    }
-
-    prove if all_plottable {
-      are_plottable(newcomers, goal) and are_plottable(population.members, goal)
-    }
-
     population.admit(newcomers, goal)
   }
 }
@@ -142,13 +120,6 @@ fn arrivals<C: Owned + Copy, S: Owned + Copy + Equal>(
   }
 
   newcomers
-}
-
-pub spec fn have_sound_members<C: Owned, S: Owned + Equal>(
-  populations: [Population<C, S>],
-  goal: Goal<S>,
-) -> Bool {
-  every population in populations { are_sound(population.members, goal) }
 }
 
 // Whether this is one of the best few on an island that may send to the island `to`.
