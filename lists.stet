@@ -1,7 +1,8 @@
 // Stock crossovers and mutations for candidates that are lists of genes.
 //
-// None of them changes a list's length. If a child and its mate differ in length, they only cross
-// at the positions that both have.
+// None of them changes a list's length. If a child and its mate differ in length, `one_point`,
+// `two_point` and `uniform` only cross them at the positions that both have. `order_crossover` goes
+// by genes and not by positions, so it may move any of the child's.
 
 pub module
 

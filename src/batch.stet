@@ -129,18 +129,7 @@ pub fn Batch.best<C: Owned + Copy, S: Owned + Copy + Equal>(
 
   claim if @is_untouched() { identical(result, earlier) }
   claim identical(result, earlier) or (result is some(found) and @has_scored(found))
-  spec is_orderly = is_transitive(goal)
-    and @has_rankable_scores(goal)
-    and if earlier is some(scored) { is_rankable(scored.score, goal) }
-
-  claim if is_orderly {
-    every rival: Scored<C, S> {
-      if is_rankable(rival.score, goal)
-          and (is_as_good(earlier, rival, goal) or @has_scored(rival)) {
-        is_as_good(result, rival, goal)
-      }
-    }
-  }
+  claim if @can_find_best(earlier, goal) { is_best_of(result, earlier, @slots, goal) }
 
   at = @find_best(earlier_best, goal) else return earlier_best
   :scored(best) = @slots[at] else panic("only a scored candidate can be the best")
@@ -154,30 +143,16 @@ fn Batch.find_best<C: Owned + Copy, S: Owned + Copy + Equal>(
   earlier: Scored<C, S>?,
   goal: Goal<S>,
 ) -> Size? {
-  spec is_orderly = is_transitive(goal)
-    and @has_rankable_scores(goal)
-    and if earlier is some(scored) { is_rankable(scored.score, goal) }
-
   claim if result is some(at) { at < @slots.size and @slots[at] is :scored(_) }
-  claim if is_orderly {
-    every rival: Scored<C, S> {
-      if is_rankable(rival.score, goal)
-          and (is_as_good(earlier, rival, goal) or @has_scored(rival)) {
-        is_as_good(@leader(result, earlier), rival, goal)
-      }
-    }
+  claim if @can_find_best(earlier, goal) {
+    is_best_of(@leader(result, earlier), earlier, @slots, goal)
   }
 
   var best: Size? = none
   for at, slot in @slots {
     invariant if best is some(done) { done < at and @slots[done] is :scored(_) }
-    invariant if is_orderly {
-      every rival: Scored<C, S> {
-        if is_rankable(rival.score, goal)
-            and (is_as_good(earlier, rival, goal) or holds(@slots[..at], rival)) {
-          is_as_good(@leader(best, earlier), rival, goal)
-        }
-      }
+    invariant if @can_find_best(earlier, goal) {
+      is_best_of(@leader(best, earlier), earlier, @slots[..at], goal)
     }
 
     :scored(scored) = slot else continue
@@ -300,6 +275,30 @@ pub spec fn Batch.covers_islands(self, island_count: Int) -> Bool {
 pub spec fn Batch.has_rankable_scores(self, goal: Goal<S>) -> Bool {
   every slot in @slots {
     if slot is :scored(scored) { is_rankable(scored.score, goal) }
+  }
+}
+
+// Whether one pass over the slots is sure to find the best, as it is if wins carry over and there's
+// no NaN to compare.
+pub spec fn Batch.can_find_best(self, earlier: Scored<C, S>?, goal: Goal<S>) -> Bool {
+  is_transitive(goal)
+    and @has_rankable_scores(goal)
+    and if earlier is some(scored) { is_rankable(scored.score, goal) }
+}
+
+// Whether `best` is as good as each candidate that's scored in these slots, and as each that
+// `earlier` is as good as.
+pub spec fn is_best_of<C: Owned, S: Owned + Equal>(
+  best: Scored<C, S>?,
+  earlier: Scored<C, S>?,
+  slots: [Slot<C, S>],
+  goal: Goal<S>,
+) -> Bool {
+  every rival: Scored<C, S> {
+    if is_rankable(rival.score, goal)
+        and (is_as_good(earlier, rival, goal) or holds(slots, rival)) {
+      is_as_good(best, rival, goal)
+    }
   }
 }
 

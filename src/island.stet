@@ -201,7 +201,7 @@ pub spec fn Population.is_led_as_well_as(self, before: Population<C, S>, goal: G
 }
 
 // Whether this is a fair outcome of offering `newcomers` to the island as it was `before`. Nobody
-// else joins, the best doesn't get worse, and no newcomer that's better than it is turned away.
+// else joins, it's only empty if it had nobody to keep, and members that were sound still are.
 pub spec fn Population.has_admitted(
   self,
   before: Population<C, S>,
