@@ -37,15 +37,16 @@ pub fn order_is_ignored(start: Optimiser<Text, Int>, a: Answer, b: Answer) -> Pr
   proof_only(identical(one, other))
 }
 
-pub type Step = answer(Answer) | advance
+// The calls that answer for at most one candidate.
+pub type BasicCall = answer(Answer) | advance
 
 // `score_pending` scores each candidate by the table, and marks failed those that it lacks.
-pub type Call = step(Step) | score_pending(Map<Text, Int>)
+pub type Call = basic(BasicCall) | score_pending(Map<Text, Int>)
 
 fn make(edit optimiser: Optimiser<Text, Int>, call: Call) {
   match call {
-    :step(:answer(answer)) => _ = give(edit optimiser, answer)
-    :step(:advance) => optimiser.advance() catch _ { return }
+    :basic(:answer(answer)) => _ = give(edit optimiser, answer)
+    :basic(:advance) => optimiser.advance() catch _ { return }
     :score_pending(scores) => optimiser.score_pending(text => scores.get(text)) catch _ { return }
   }
 }
@@ -139,7 +140,7 @@ pub fn nothing_is_made_up(
   take constraints: List<Constraint<Text>>,
   take migration: genetic.Migration,
   violation_step: genetic.ViolationStep?,
-  steps: [Step],
+  calls: [BasicCall],
 ) -> (Optimiser<Text, Int>, List<Scored<Text, Int>>) {
   claim if succeeds and result.0.best() is some(best) { result.1.has(best) }
   claim if succeeds {
@@ -161,12 +162,12 @@ pub fn nothing_is_made_up(
   }
 
   var log = List<Scored<Text, Int>>()
-  for step in steps {
+  for call in calls {
     invariant every scored: Scored<Text, Int> {
       if optimiser.remembers(scored) { log.has(scored) }
     }
 
-    match step {
+    match call {
       :answer(answer) => {
         handed_out = optimiser.pending().first_where(entry => entry.id == answer.id)
         if give(edit optimiser, answer)

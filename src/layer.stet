@@ -5,7 +5,7 @@ import ./point {
   is_before, is_in, order_is_total, sort_points,
 }
 import ./spread { spread_out }
-import ./staircase { Staircase, Step, is_as_low }
+import ./staircase { Corner, Staircase, is_as_low }
 
 // Points of which none dominates another, so they all have the same grade. They're added in the
 // front's order, which settles the first objective, and `stairs` has the next two.
@@ -17,8 +17,8 @@ type Layer {
   to_search: List<Size> = [],
 }
   claim every member in @points { member.costs.size == @points[0].costs.size }
-  claim every pair: Step {
-    @stairs.reaches(pair) == any member in @points { is_as_low(step_of(member), pair) }
+  claim every pair: Corner {
+    @stairs.reaches(pair) == any member in @points { is_as_low(corner_of(member), pair) }
   }
   claim every at in @to_search { at < @points.size }
   claim every member in @points {
@@ -28,8 +28,8 @@ type Layer {
 fn are_equal(a: Point, b: Point) -> Bool { a.grade == b.grade and a.costs == b.costs }
 
 // An objective that the run doesn't have is the same for every point.
-fn step_of(point: Point) -> Step {
-  Step { x: point.costs.get(1) else 0.0, y: point.costs.get(2) else 0.0 }
+fn corner_of(point: Point) -> Corner {
+  Corner { x: point.costs.get(1) else 0.0, y: point.costs.get(2) else 0.0 }
 }
 
 fn Layer.fits(self, point: Point) -> Bool {
@@ -52,7 +52,7 @@ fn Layer.dominates(self, point: Point) -> Bool {
   last = @points.last() else return false
   proof if is_layer(@points) and can_follow(point, @points) { shortcuts_hold(@points, point) }
   if last.grade != point.grade { return true }
-  if last.costs == point.costs or not @stairs.covers(step_of(point)) { return false }
+  if last.costs == point.costs or not @stairs.covers(corner_of(point)) { return false }
 
   if point.costs.size <= 3 { return true }
 
@@ -68,7 +68,7 @@ fn Layer.add(edit self, take point: Point) {
   claim identical(@points, old @points + [old point])
 
   if point.costs.size > 3 and not @ends_with(point) { @to_search.push(@points.size) }
-  @stairs.add(step_of(point))
+  @stairs.add(corner_of(point))
   @points.push(point)
 }
 
@@ -333,9 +333,9 @@ proof fn shortcuts_hold(points: [Point], point: Point) {
 
   claim if last.grade == point.grade and last.costs != point.costs {
     every other in points {
-      (not beats(other, point) or is_as_low(step_of(other), step_of(point)))
+      (not beats(other, point) or is_as_low(corner_of(other), corner_of(point)))
         and (point.costs.size > 3
-          or not is_as_low(step_of(other), step_of(point))
+          or not is_as_low(corner_of(other), corner_of(point))
           or beats(other, point))
     }
   }

@@ -49,7 +49,7 @@ fn apply<C: Owned>(
       cross(edit child, mate, edit rng)
     }
     :mutation(mutate) => mutate(edit child, edit rng)
-    :sequence(steps) => for step in steps { apply(step, edit child, parents, selection, edit rng) }
+    :sequence(parts) => for part in parts { apply(part, edit child, parents, selection, edit rng) }
     :one_of(choices) => apply(choose(choices, edit rng), edit child, parents, selection, edit rng)
     :sometimes(probability, inner) => if rng.chance(probability) {
       apply(inner, edit child, parents, selection, edit rng)

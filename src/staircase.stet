@@ -3,42 +3,42 @@
 // An objective's value, negated if higher is better, so that lower always is.
 pub type Cost = F64 where not it.is_nan()
 
-pub data Step { x: Cost, y: Cost }
+pub data Corner { x: Cost, y: Cost }
 
 // It only keeps the pairs that no other is as low as. So as x rises, y falls.
-pub type Staircase { steps: List<Step> }
-  claim every later in 0..@steps.size {
+pub type Staircase { corners: List<Corner> }
+  claim every later in 0..@corners.size {
     every earlier in 0..later {
-      @steps[earlier].x < @steps[later].x and @steps[earlier].y > @steps[later].y
+      @corners[earlier].x < @corners[later].x and @corners[earlier].y > @corners[later].y
     }
   }
 
-pub fn Staircase.new() -> Staircase { Staircase { steps: [] } }
+pub fn Staircase.new() -> Staircase { Staircase { corners: [] } }
 
-pub fn Staircase.covers(self, pair: Step) -> Bool {
+pub fn Staircase.covers(self, pair: Corner) -> Bool {
   claim result == @reaches(pair)
 
-  // Of the steps whose x is low enough, the last has the lowest y.
-  count = @steps.partition_point(step => step.x <= pair.x)
-  count > 0 and @steps[count - 1].y <= pair.y
+  // Of the corners whose x is low enough, the last has the lowest y.
+  count = @corners.partition_point(corner => corner.x <= pair.x)
+  count > 0 and @corners[count - 1].y <= pair.y
 }
 
-pub fn Staircase.add(edit self, pair: Step) {
-  claim every other: Step {
+pub fn Staircase.add(edit self, pair: Corner) {
+  claim every other: Corner {
     @reaches(other) == ((old self).reaches(other) or is_as_low(pair, other))
   }
 
   if @covers(pair) { return }
 
-  // The steps that the new one covers are all in a row.
-  from = @steps.partition_point(step => step.x < pair.x)
-  to = @steps.partition_point(step => step.y >= pair.y)
-  @steps.remove_range(from, to)
-  @steps.insert(from, pair)
+  // The corners that the new one covers are all in a row.
+  from = @corners.partition_point(corner => corner.x < pair.x)
+  to = @corners.partition_point(corner => corner.y >= pair.y)
+  @corners.remove_range(from, to)
+  @corners.insert(from, pair)
 }
 
-pub spec fn is_as_low(a: Step, b: Step) -> Bool { a.x <= b.x and a.y <= b.y }
+pub spec fn is_as_low(a: Corner, b: Corner) -> Bool { a.x <= b.x and a.y <= b.y }
 
-pub spec fn Staircase.reaches(self, pair: Step) -> Bool {
-  any step in @steps { is_as_low(step, pair) }
+pub spec fn Staircase.reaches(self, pair: Corner) -> Bool {
+  any corner in @corners { is_as_low(corner, pair) }
 }

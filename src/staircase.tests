@@ -2,18 +2,18 @@ type Level = Int where 0 <= it <= 5
 
 const costs: List<Cost> = [-F64.infinity(), -1.0, -0.0, 0.0, 2.5, F64.infinity()]
 
-fn step_at(x: Level, y: Level) -> Step { Step { x: costs[x], y: costs[y] } }
+fn corner_at(x: Level, y: Level) -> Corner { Corner { x: costs[x], y: costs[y] } }
 
 test "a pair is covered exactly when one that was added is as low in both" (
   added: List<(Level, Level)>,
 ) {
   var stairs = Staircase.new()
-  pairs = added.map(((x, y)) => step_at(x, y))
+  pairs = added.map(((x, y)) => corner_at(x, y))
   for pair in pairs { stairs.add(pair) }
 
   for x in costs {
     for y in costs {
-      expect stairs.covers(Step { x, y }) == pairs.any(pair => pair.x <= x and pair.y <= y)
+      expect stairs.covers(Corner { x, y }) == pairs.any(pair => pair.x <= x and pair.y <= y)
     }
   }
 }
@@ -21,8 +21,8 @@ test "a pair is covered exactly when one that was added is as low in both" (
 test "only the pairs that no other covers are kept" {
   var stairs = Staircase.new()
   for (x, y) in [(0, 5), (3, 4), (4, 3), (5, 0), (5, 5), (1, 1), (1, 1)] {
-    stairs.add(step_at(Level(x), Level(y)))
+    stairs.add(corner_at(Level(x), Level(y)))
   }
 
-  expect stairs.steps == [step_at(0, 5), step_at(1, 1), step_at(5, 0)]
+  expect stairs.corners == [corner_at(0, 5), corner_at(1, 1), corner_at(5, 0)]
 }

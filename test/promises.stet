@@ -9,7 +9,7 @@ type Run = Optimiser<Int, Values>
 type Member = Scored<Int, Values>
 
 fn item(values: Values, at: Size) -> F64 { values[at] }
-fn step_up(edit number: Int, edit _rng: Rng) { number += 1 }
+fn add_one(edit number: Int, edit _rng: Rng) { number += 1 }
 
 fn start() -> Run {
   claim succeeds
@@ -19,7 +19,7 @@ fn start() -> Run {
     result.island_count() == 1 and result.violation_step() is none
   }
 
-  island = Island<Int> { starters: [1, 2, 3], operator: :mutation(step_up) }
+  island = Island<Int> { starters: [1, 2, 3], operator: :mutation(add_one) }
   Run.with_objectives([island], [:lower(item(_, 0)), :higher(item(_, 1))], seed: 1)
 }
 

@@ -61,10 +61,10 @@ fn part(score: (Int, Int), at: Int) -> F64 {
   F64(if at == 0 { score.0 } else { score.1 })
 }
 
-// Each generation is better than the last, the same or worse, by `step`. In all, its candidates
+// Each generation is better than the last, the same or worse, by `drift`. In all, its candidates
 // take 20 times the memory that's allowed.
 test "dominated and equalled candidates of past generations aren't kept" {
-  step = each(-1, 0, 1)
+  drift = each(-1, 0, 1)
   front_size = tasks.isolated(limits: tasks.Limits { memory: 400_000 }, () => {
     starters = List.filled(10, List.filled(4_000, u8(1)))
     var optimiser = Optimiser<Weights, (Int, Int)>.with_objectives(
@@ -75,7 +75,7 @@ test "dominated and equalled candidates of past generations aren't kept" {
 
     for generation in 0..200 {
       for at, entry in optimiser.pending() {
-        optimiser.score(entry.id, (at, step * generation - at))
+        optimiser.score(entry.id, (at, drift * generation - at))
       }
 
       optimiser.advance()

@@ -132,22 +132,22 @@ expect words(with_digits) == "abcde0gh abcdefg4 0bcdef3h ab8def2h"
 const ranges = [Range { low: 0.1, high: 0.7 }, Range { low: -50.0, high: 30.0 }]
 
 // `gaussian` comes last, since its last digits are those of this release's `Rng.normal`.
-fn real_steps() -> List<List<F64>> {
-  var rng = random.new(1), steps = List<List<F64>>()
+fn real_stages() -> List<List<F64>> {
+  var rng = random.new(1), stages = List<List<F64>>()
   var genes = reals.random_point(ranges, edit rng)
-  steps.push(genes)
+  stages.push(genes)
   reals.blend(edit genes, [0.3, -40.0], edit rng, 0.5)
-  steps.push(genes)
+  stages.push(genes)
   genes[0] = 0.0 / 0.0
   reals.clamp(edit genes, edit rng, ranges)
-  steps.push(genes)
+  stages.push(genes)
   for _ in 0..4 { reals.gaussian(edit genes, edit rng, ranges, 0.1, 0.5) }
-  steps.push(genes)
-  steps
+  stages.push(genes)
+  stages
 }
 
 test "the operators for real numbers give the same numbers to the last digit" {
-  expect real_steps() == [
+  expect real_stages() == [
     [0.5217530998953103, -8.365070404891448],
     [0.3780102125490843, -17.306911155632974],
     [0.5183070499359769, -17.306911155632974],
