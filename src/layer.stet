@@ -1,8 +1,8 @@
 // Sorts points into layers: those that none dominates, those that only they dominate, and so on.
 
 import ./point {
-  Point, are_alike, are_among, are_apart, are_distinct, are_in_order, beats, covers, dominates,
-  is_before, is_in, order_is_total, sort_points,
+  Point, are_alike, are_among, are_apart, are_distinct, are_in_order, covers, dominates, is_before,
+  is_in, order_is_total, sort_points,
 }
 import ./spread { spread_out }
 import ./staircase { Corner, Staircase, is_as_low }
@@ -56,10 +56,10 @@ fn Layer.dominates(self, point: Point) -> Bool {
 
   if point.costs.size <= 3 { return true }
 
-  prove is_dominated(point, @points) == any at in @to_search { beats(@points[at], point) }
+  prove is_dominated(point, @points) == any at in @to_search { dominates(@points[at], point) }
 
   // The later points are worse in the first objective, so they're likelier to be good in the rest.
-  @to_search.find_last_where(at => dominates(@points[at], point)) is not none
+  @to_search.find_last_where(at => @points[at].dominates(point)) is not none
 }
 
 fn Layer.add(edit self, take point: Point) {
@@ -218,7 +218,7 @@ fn depth_of(point: Point, layers: [Layer], previous: Size) -> Size {
 }
 
 pub spec fn is_dominated(point: Point, points: [Point]) -> Bool {
-  any other in points { beats(other, point) }
+  any other in points { dominates(other, point) }
 }
 
 pub spec fn is_covered(point: Point, points: [Point]) -> Bool {
@@ -228,7 +228,7 @@ pub spec fn is_covered(point: Point, points: [Point]) -> Bool {
 // Whether no point ranks above one that dominates it.
 pub spec fn has_no_upset(ranked: [Point]) -> Bool {
   every later in 0..ranked.size {
-    every earlier in 0..later { not beats(ranked[later], ranked[earlier]) }
+    every earlier in 0..later { not dominates(ranked[later], ranked[earlier]) }
   }
 }
 
@@ -317,7 +317,7 @@ proof fn layer_grows(points: [Point], point: Point) {
 
   claim is_layer(points + [point])
 
-  prove every other in points { not beats(point, other) }
+  prove every other in points { not dominates(point, other) }
 }
 
 // Why `Layer.dominates` needn't look at every point.
@@ -326,17 +326,17 @@ proof fn shortcuts_hold(points: [Point], point: Point) {
 
   spec last = points[points.size - 1]
 
-  claim if last.grade != point.grade { beats(last, point) }
+  claim if last.grade != point.grade { dominates(last, point) }
   claim if last.grade == point.grade and last.costs == point.costs {
     not is_dominated(point, points)
   }
 
   claim if last.grade == point.grade and last.costs != point.costs {
     every other in points {
-      (not beats(other, point) or is_as_low(corner_of(other), corner_of(point)))
+      (not dominates(other, point) or is_as_low(corner_of(other), corner_of(point)))
         and (point.costs.size > 3
           or not is_as_low(corner_of(other), corner_of(point))
-          or beats(other, point))
+          or dominates(other, point))
     }
   }
 

@@ -1,4 +1,6 @@
 // What objectives see of a scored candidate, and how two such points compare.
+//
+// Code compares points by the methods, and claims by the spec functions of the same names.
 
 import ./grade { Grade }
 import ./staircase { Cost }
@@ -7,30 +9,30 @@ import ./staircase { Cost }
 // objective.
 pub data Point { at: Size, grade: Grade, costs: List<Cost> }
 
-pub fn dominates(a: Point, b: Point) -> Bool {
-  require a.costs.size == b.costs.size
+pub fn Point.dominates(self, other: Point) -> Bool {
+  require @costs.size == other.costs.size
 
-  claim result == beats(a, b)
+  claim result == dominates(self, other)
 
-  if a.grade != b.grade { return a.grade < b.grade }
+  if @grade != other.grade { return @grade < other.grade }
 
-  for objective, cost in a.costs {
-    if cost > b.costs[objective] { return false }
+  for objective, cost in @costs {
+    if cost > other.costs[objective] { return false }
   }
 
-  a.costs != b.costs
+  @costs != other.costs
 }
 
 // The front's order. A point always comes before any that it dominates.
-fn precedes(a: Point, b: Point) -> Bool {
-  require a.costs.size == b.costs.size
+fn Point.is_before(self, other: Point) -> Bool {
+  require @costs.size == other.costs.size
 
-  claim result == is_before(a, b)
+  claim result == is_before(self, other)
 
-  if a.grade != b.grade { return a.grade < b.grade }
+  if @grade != other.grade { return @grade < other.grade }
 
-  for objective, cost in a.costs {
-    if cost != b.costs[objective] { return cost < b.costs[objective] }
+  for objective, cost in @costs {
+    if cost != other.costs[objective] { return cost < other.costs[objective] }
   }
 
   false
@@ -53,7 +55,7 @@ pub fn sort_points(edit points: List<Point>) {
     }
   }
 
-  points.sort_with(precedes)
+  points.sort_with((a, b) => a.is_before(b))
 }
 
 // Whether the points all have the same number of costs.
@@ -69,7 +71,7 @@ pub spec fn covers(a: Point, b: Point) -> Bool {
       and every at in 0..a.costs.size { a.costs[at] <= b.costs[at] })
 }
 
-pub spec fn beats(a: Point, b: Point) -> Bool { covers(a, b) and not covers(b, a) }
+pub spec fn dominates(a: Point, b: Point) -> Bool { covers(a, b) and not covers(b, a) }
 
 pub spec fn is_before(a: Point, b: Point) -> Bool {
   a.grade < b.grade
@@ -115,7 +117,7 @@ pub proof fn order_is_total(a: Point, b: Point) {
   claim is_before(a, b) or is_before(b, a) or (a.grade == b.grade and a.costs == b.costs)
   claim not (is_before(a, b) and is_before(b, a))
   claim if covers(a, b) { not is_before(b, a) }
-  claim if beats(a, b) { is_before(a, b) }
+  claim if dominates(a, b) { is_before(a, b) }
 }
 
 pub proof fn order_is_consistent(a: Point, b: Point, c: Point) {

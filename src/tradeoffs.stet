@@ -37,7 +37,7 @@ pub fn best_in_layers<C: Owned, S: Owned>(
   claim every member in result { is_among(member, group) }
   claim respects_dominance(result, objectives, step)
   claim if count > 0 {
-    every scored in group { not is_ahead_of(scored, result[0], objectives, step) }
+    every scored in group { not is_before(scored, result[0], objectives, step) }
   }
 
   points = List.filled_by(unranked.size, at => point_of(unranked[at], at, objectives, step))
@@ -64,7 +64,7 @@ pub fn best_in_layers<C: Owned, S: Owned>(
   }
 
   prove every at in 0..group.size {
-    not is_ahead_of(group[at], group[ranked[0].at], objectives, step)
+    not is_before(group[at], group[ranked[0].at], objectives, step)
   } by {
     points_compare_alike(all[at], ranked[0], group[at], group[ranked[0].at], objectives, step)
   }
@@ -161,7 +161,7 @@ pub spec fn is_covered<C: Owned, S: Owned>(
 }
 
 // Whether `a` comes before `b` in the front's order.
-pub spec fn is_ahead_of<C: Owned, S: Owned>(
+pub spec fn is_before<C: Owned, S: Owned>(
   a: Scored<C, S>,
   b: Scored<C, S>,
   objectives: [Objective<S>],
@@ -200,8 +200,8 @@ proof fn points_compare_alike<C: Owned, S: Owned>(
   require stands_for(p, a, objectives, step) and stands_for(q, b, objectives, step)
 
   claim geometry.covers(p, q) == covers(a, b, objectives, step)
-  claim geometry.beats(p, q) == dominates(a, b, objectives, step)
-  claim geometry.is_before(p, q) == is_ahead_of(a, b, objectives, step)
+  claim geometry.dominates(p, q) == dominates(a, b, objectives, step)
+  claim geometry.is_before(p, q) == is_before(a, b, objectives, step)
 }
 
 // A front that takes account of an earlier one also takes account of all that it covered.
