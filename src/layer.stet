@@ -2,18 +2,21 @@
 
 import ./point {
   Point, are_alike, are_among, are_apart, are_distinct, are_in_order, covers, dominates, is_before,
-  is_in, order_is_total, sort_points,
+  order_is_total, sort_points,
 }
 import ./spread { spread_out }
 import ./staircase { Corner, Staircase, is_as_low }
 
-// Points of which none dominates another, so they all have the same grade. They're added in the
-// front's order, which settles the first objective, and `stairs` has the next two.
+// A layer's points are added in the front's order, which settles the first objective, and its
+// staircase settles the next two. Any more take a search.
+const objectives_without_search = 3
+
+// Points of which none dominates another, so they all have the same grade.
 type Layer {
   points: List<Point> = [],
   stairs: Staircase = Staircase.new(),
 
-  // Further objectives take a search, so these are the positions of the points that aren't repeats.
+  // The positions of the points that a search has to try, which leave out repeats.
   to_search: List<Size> = [],
 }
   claim every member in @points { member.costs.size == @points[0].costs.size }
@@ -22,10 +25,10 @@ type Layer {
   }
   claim every at in @to_search { at < @points.size }
   claim every member in @points {
-    member.costs.size <= 3 or any at in @to_search { are_equal(@points[at], member) }
+    not needs_search(member) or any at in @to_search { member.repeats(@points[at]) }
   }
 
-fn are_equal(a: Point, b: Point) -> Bool { a.grade == b.grade and a.costs == b.costs }
+fn needs_search(point: Point) -> Bool { point.costs.size > objectives_without_search }
 
 // An objective that the run doesn't have is the same for every point.
 fn corner_of(point: Point) -> Corner {
@@ -38,28 +41,28 @@ fn Layer.fits(self, point: Point) -> Bool {
 
 // In the front's order, a repeat comes straight after a point that it equals.
 fn Layer.ends_with(self, point: Point) -> Bool {
-  @points.last() is some(last) and are_equal(last, point)
+  @points.last() is some(last) and point.repeats(last)
 }
 
-// Whether any point here dominates this one, which mustn't come before them in the front's order.
-fn Layer.dominates(self, point: Point) -> Bool {
+// Whether any point here dominates or equals this one, which mustn't come before them in the
+// front's order.
+fn Layer.covers(self, point: Point) -> Bool {
   require @fits(point)
 
-  claim if is_layer(@points) and can_follow(point, @points) {
-    result == is_dominated(point, @points)
-  }
+  claim if is_layer(@points) and can_follow(point, @points) { result == is_covered(point, @points) }
 
   last = @points.last() else return false
   proof if is_layer(@points) and can_follow(point, @points) { shortcuts_hold(@points, point) }
+
+  // The point comes later, so a grade that differs is a worse one.
   if last.grade != point.grade { return true }
-  if last.costs == point.costs or not @stairs.covers(corner_of(point)) { return false }
+  if not @stairs.covers(corner_of(point)) { return false }
+  if not needs_search(point) { return true }
 
-  if point.costs.size <= 3 { return true }
-
-  prove is_dominated(point, @points) == any at in @to_search { dominates(@points[at], point) }
+  prove is_covered(point, @points) == any at in @to_search { covers(@points[at], point) }
 
   // The later points are worse in the first objective, so they're likelier to be good in the rest.
-  @to_search.find_last_where(at => @points[at].dominates(point)) is not none
+  @to_search.find_last_where(at => @points[at].covers(point)) is not none
 }
 
 fn Layer.add(edit self, take point: Point) {
@@ -67,7 +70,7 @@ fn Layer.add(edit self, take point: Point) {
 
   claim identical(@points, old @points + [old point])
 
-  if point.costs.size > 3 and not @ends_with(point) { @to_search.push(@points.size) }
+  if needs_search(point) and not @ends_with(point) { @to_search.push(@points.size) }
   @stairs.add(corner_of(point))
   @points.push(point)
 }
@@ -90,8 +93,7 @@ pub fn front_of(take points: List<Point>) -> List<Point> {
 
     prove can_follow(point, front.points)
     proof if not is_dominated(point, front.points) { layer_grows(front.points, point) }
-    is_repeat = front.points.last() is some(last) and last.costs == point.costs
-    if not is_repeat and not front.dominates(point) { front.add(point) }
+    if not front.covers(point) { front.add(point) }
   }
 
   prove every kept in front.points { not is_dominated(kept, sorted) } by {
@@ -167,8 +169,16 @@ fn layers_of(take points: List<Point>) -> List<Layer> {
       not layers.is_empty() and identical(layers[0].points[0], given[0])
     }
 
+    invariant if at > 0 {
+      depth < layers.size and identical(layers[depth].points.last(), some(given[at - 1]))
+    }
+
     prove if are_in_order(given) {
       every layer in layers { can_follow(point, layer.points) }
+    }
+
+    prove if are_in_order(given) { can_only_repeat_at(depth, point, layers) } by {
+      if at > 0 { repeats_are_adjacent(given, at) }
     }
 
     depth = depth_of(point, layers, depth)
@@ -189,11 +199,13 @@ fn layers_of(take points: List<Point>) -> List<Layer> {
   layers
 }
 
-// Finds the first layer that doesn't dominate the point. The search can be binary because, if one
-// layer dominates it, so do all of those before. A repeat needs none, since it belongs at the
-// `previous` point's depth.
+// Finds the first layer that doesn't dominate the point. A repeat belongs at the `previous` point's
+// depth. Any other point is dominated by each layer that covers it, and the search can be binary
+// because, if one layer dominates it, so do all of those before.
 fn depth_of(point: Point, layers: [Layer], previous: Size) -> Size {
-  spec is_orderly = are_layers(layers) and every layer in layers { can_follow(point, layer.points) }
+  spec is_orderly = are_layers(layers)
+    and (every layer in layers { can_follow(point, layer.points) })
+    and can_only_repeat_at(previous, point, layers)
 
   claim result <= layers.size
   claim if is_orderly {
@@ -210,7 +222,7 @@ fn depth_of(point: Point, layers: [Layer], previous: Size) -> Size {
     invariant if is_orderly and high < layers.size { not is_dominated(point, layers[high].points) }
 
     middle = (low + high) / 2
-    if layers[middle].dominates(point) { low = middle + 1 } else { high = middle }
+    if layers[middle].covers(point) { low = middle + 1 } else { high = middle }
   }
 
   proof if is_orderly and low > 0 { earlier_layers_dominate(layers, low - 1, point) }
@@ -269,6 +281,13 @@ spec fn can_follow(point: Point, points: [Point]) -> Bool {
   }
 }
 
+// Whether the point either repeats the last of the layer at `depth`, or covers no point of any.
+spec fn can_only_repeat_at(depth: Size, point: Point, layers: [Layer]) -> Bool {
+  (depth < layers.size and layers[depth].ends_with(point)) or every layer in layers {
+    every other in layer.points { not covers(point, other) }
+  }
+}
+
 // If a layer covers some points, none of them dominates any of the layer.
 proof fn is_out_of_reach(kept: Point, layer: [Point], points: [Point]) {
   require not is_dominated(kept, layer) and every point in points { is_covered(point, layer) }
@@ -320,29 +339,29 @@ proof fn layer_grows(points: [Point], point: Point) {
   prove every other in points { not dominates(point, other) }
 }
 
-// Why `Layer.dominates` needn't look at every point.
+// Why `Layer.covers` needn't look at every point.
 proof fn shortcuts_hold(points: [Point], point: Point) {
   require not points.is_empty() and is_layer(points) and can_follow(point, points)
 
   spec last = points[points.size - 1]
 
-  claim if last.grade != point.grade { dominates(last, point) }
-  claim if last.grade == point.grade and last.costs == point.costs {
-    not is_dominated(point, points)
-  }
-
-  claim if last.grade == point.grade and last.costs != point.costs {
+  claim if last.grade != point.grade { covers(last, point) }
+  claim if last.grade == point.grade {
     every other in points {
-      (not dominates(other, point) or is_as_low(corner_of(other), corner_of(point)))
-        and (point.costs.size > 3
+      (not covers(other, point) or is_as_low(corner_of(other), corner_of(point)))
+        and (needs_search(point)
           or not is_as_low(corner_of(other), corner_of(point))
-          or dominates(other, point))
+          or covers(other, point))
     }
   }
+}
 
-  prove if last.grade == point.grade and last.costs != point.costs {
-    every other in points { not covers(point, other) }
-  } by {
-    order_is_total(last, point)
-  }
+// Why a point need only be compared with the one before it in order to spot a repeat.
+proof fn repeats_are_adjacent(points: [Point], at: Int) {
+  require are_alike(points) and are_in_order(points) and 0 < at < points.size
+
+  claim points[at].repeats(points[at - 1])
+    or every other in points[..at] { not covers(points[at], other) }
+
+  order_is_total(points[at - 1], points[at])
 }

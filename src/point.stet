@@ -9,10 +9,14 @@ import ./staircase { Cost }
 // objective.
 pub data Point { at: Size, grade: Grade, costs: List<Cost> }
 
-pub fn Point.dominates(self, other: Point) -> Bool {
+// Whether the two are equal in every way that ranks them.
+pub fn Point.repeats(self, other: Point) -> Bool { @grade == other.grade and @costs == other.costs }
+
+// Whether this point dominates or repeats the other.
+pub fn Point.covers(self, other: Point) -> Bool {
   require @costs.size == other.costs.size
 
-  claim result == dominates(self, other)
+  claim result == covers(self, other)
 
   if @grade != other.grade { return @grade < other.grade }
 
@@ -20,7 +24,7 @@ pub fn Point.dominates(self, other: Point) -> Bool {
     if cost > other.costs[objective] { return false }
   }
 
-  @costs != other.costs
+  true
 }
 
 // The front's order. A point always comes before any that it dominates.

@@ -35,7 +35,7 @@ fn places_in(layer: [Point], objective_count: Size) -> List<Place> {
   places.reserve(layer.size)
   distinct.reserve(layer.size)
   for at, point in layer {
-    is_repeat = at > 0 and point.costs == layer[at - 1].costs
+    is_repeat = at > 0 and point.repeats(layer[at - 1])
     places.push(Place { is_repeat, best_in: objective_count, room: 0.0 })
     if not is_repeat { distinct.push(at) }
   }
