@@ -1,87 +1,18 @@
 // Whole runs, seen from outside the package, with every feature in use at once.
 
-import genetic { Constraint, Entry, Island, Migration, Objective, Optimiser, Rng, Route, Scored }
+import genetic { Entry, Route, Scored }
 import random
 import tasks
-
-fn nudge(edit n: Int, edit rng: Rng) { n += rng.between(-9, 9) }
-fn average(edit n: Int, mate: Int, edit _rng: Rng) { n = (n + mate) / 2 }
-
-fn make_even(edit n: Int, edit rng: Rng) {
-  if n % 2 != 0 { n += 2 * rng.below(2) - 1 }
+import ./plans {
+  IslandPlan, ObjectivePlan, ObjectivePlans, OrderPlan, PatternPlan, Plan, Run, excess_over_twenty,
+  is_better_in, routes_within, score_of, start, start_with_objectives, value_in,
 }
 
-fn excess_over_twenty(n: Int) -> F64 { F64(n / 10 - 2) }
-
-// Rock, paper, scissors, which is no order at all.
-fn beats_in_a_circle(a: Int, b: Int) -> Bool { (a - b).floor_mod(3) == 1 }
-
-type Few = Int where 1 <= it <= 5
-type Starters = List<i8> where 1 <= it.size <= 5
-data IslandPlan { starters: Starters, size: Few, children: Few, elites: Few? }
-type IslandPlans = List<IslandPlan> where 1 <= it.size <= 3
-type PatternPlan = ring | all_to_all | random | routes(List<(Few, Few)>)
-
-data Plan {
-  islands: IslandPlans,
-  pattern: PatternPlan,
-  interval: Few,
-  migrants: Few,
-  seed: Int,
-  step: Few? = none,
-}
-
-// These may repeat a route, or lead from an island to itself.
-fn routes_within(listed: [(Few, Few)], count: Int) -> List<Route> {
-  listed.map(((from, to)) => (Size(from % count), Size(to % count)))
-}
-
-fn settings_of(plan: Plan) -> (List<Island<Int>>, Migration) {
-  islands = plan.islands.map(island => Island<Int> {
-    starters: island.starters.map(n => Int(n)),
-    operator: :sequence([:sometimes(0.7, :crossover(average)), :mutation(nudge)]),
-    selection: :one_of([(2.0, :tournament(3)), (1.0, :among_best(0.5, :linear_rank))]),
-    size: island.size,
-    children: island.children,
-    elites: island.elites.map(count => genetic.Count(count)),
-  })
-
-  migration = Migration {
-    pattern: match plan.pattern {
-      :ring => :ring
-      :all_to_all => :all_to_all
-      :random => :random
-      :routes(listed) => :routes(routes_within(listed, islands.size))
-    },
-    interval: plan.interval,
-    migrants: plan.migrants,
-  }
-
-  (islands, migration)
-}
-
-fn step_of(plan: Plan) -> genetic.ViolationStep? {
-  plan.step.map(size => genetic.ViolationStep(F64(size)))
-}
-
-const constraints: List<Constraint<Int>> = [:measure(excess_over_twenty), :repair(make_even)]
-
-fn start(plan: Plan, take is_better: fn(Int, Int) -> Bool) -> Optimiser<Int, Int> {
-  (islands, migration) = settings_of(plan)
-  Optimiser<Int, Int>.new(islands, is_better, plan.seed, constraints, migration, step_of(plan))
-}
-
-// The scores are noisy and have many ties, and a quarter of the candidates fail.
-fn score_of(entry: Entry<Int>, seed: Int) -> Int? {
-  var noise = random.stream(seed, 1000 + entry.id)
-  if noise.chance(0.25) { none } else { (entry.candidate - 40).abs() / 8 + noise.below(2) }
-}
-
-fn answer(edit optimiser: Optimiser<Int, Int>, id: Int, score: Int?) {
+fn answer(edit optimiser: Run, id: Int, score: Int?) {
   if score is some(n) { optimiser.score(id, n) } else { optimiser.mark_failed(id) }
 }
 
-fn look_alike(a: Optimiser<Int, Int>, b: Optimiser<Int, Int>) -> Bool {
+fn look_alike(a: Run, b: Run) -> Bool {
   for at in 0..a.island_count() {
     if a.members(at) != b.members(at) { return false }
   }
@@ -92,42 +23,18 @@ fn look_alike(a: Optimiser<Int, Int>, b: Optimiser<Int, Int>) -> Bool {
     and a.front() == b.front()
 }
 
-// Any objective on five kinds of score.
-data Aim { is_higher_better: Bool, levels: [Few; 5] }
-type Aims = List<Aim> where 1 <= it.size <= 4
-
-// Level 1 is minus infinity, and the others are unevenly spaced.
-fn value_in(score: Int, aim: Aim) -> F64 {
-  [-F64.infinity(), -1.0, 0.0, 3.0, 7.0][aim.levels[score % 5] - 1]
-}
-
-fn start_with_aims(plan: Plan, aims: [Aim]) -> Optimiser<Int, Int> {
-  (islands, migration) = settings_of(plan)
-  objectives = aims.map(aim => if aim.is_higher_better {
-    Objective<Int>.higher(value_in(_, aim))
-  } else {
-    Objective<Int>.lower(value_in(_, aim))
-  })
-
-  Optimiser<Int, Int>.with_objectives(
-    islands,
-    objectives,
-    plan.seed,
-    constraints,
-    migration,
-    step_of(plan),
-  )
-}
+// Rock, paper, scissors, which is no order at all.
+fn beats_in_a_circle(a: Int, b: Int) -> Bool { (a - b).floor_mod(3) == 1 }
 
 type Kind = consistent | circular | objectives
 
-fn start_as(plan: Plan, kind: Kind) -> Optimiser<Int, Int> {
+fn start_as(plan: Plan, kind: Kind) -> Run {
   match kind {
     :consistent => start(plan, genetic.lower_is_better)
     :circular => start(plan, beats_in_a_circle)
-    :objectives => start_with_aims(plan, [
-      Aim { is_higher_better: false, levels: [2, 3, 4, 5, 5] },
-      Aim { is_higher_better: true, levels: [2, 3, 4, 5, 1] },
+    :objectives => start_with_objectives(plan, [
+      ObjectivePlan { is_higher_better: false, levels: [2, 3, 4, 5, 5] },
+      ObjectivePlan { is_higher_better: true, levels: [2, 3, 4, 5, 1] },
     ])
   }
 }
@@ -175,7 +82,7 @@ fn all_rounded(group: [Scored<Int, Int>], plan: Plan) -> List<Scored<Int, Int>> 
   group.map(scored => rounded(scored, plan))
 }
 
-fn rounded_best(optimiser: Optimiser<Int, Int>, plan: Plan) -> Scored<Int, Int>? {
+fn rounded_best(optimiser: Run, plan: Plan) -> Scored<Int, Int>? {
   all_rounded([try optimiser.best()], plan)[0]
 }
 
@@ -218,98 +125,89 @@ test "the best is always the best in a log of every score" (plan: Plan, seed: In
   }
 }
 
-// Any consistent order on five kinds of score. Each kind is on some level, and the lowest is the
-// best. Asked about two on the same level, it says yes both ways or no both ways, pair by pair.
-data Order { levels: [Few; 5], says_yes_to_tie: [Bool; 25] }
-
-fn is_better_in(a: Int, b: Int, order: Order) -> Bool {
-  (x, y) = (a % 5, b % 5)
-  if order.levels[x] != order.levels[y] { return order.levels[x] < order.levels[y] }
-  order.says_yes_to_tie[5 * min(x, y) + max(x, y)]
-}
-
 type Members = List<Scored<Int, Int>>
 
-fn Order.key(self, scored: Scored<Int, Int>) -> (F64, Int) {
+fn OrderPlan.key(self, scored: Scored<Int, Int>) -> (F64, Int) {
   (scored.violation, @levels[scored.score % 5])
 }
 
 // The model of objectives, as README.md tells it.
-fn merit(scored: Scored<Int, Int>, aim: Aim) -> F64 {
-  value_in(scored.score, aim) * if aim.is_higher_better { 1.0 } else { -1.0 }
+fn merit(scored: Scored<Int, Int>, objective: ObjectivePlan) -> F64 {
+  value_in(scored.score, objective) * if objective.is_higher_better { 1.0 } else { -1.0 }
 }
 
-fn front_key(scored: Scored<Int, Int>, aims: [Aim]) -> (F64, List<F64>) {
-  (scored.violation, aims.map(aim => 0.0 - merit(scored, aim)))
+fn front_key(scored: Scored<Int, Int>, objectives: [ObjectivePlan]) -> (F64, List<F64>) {
+  (scored.violation, objectives.map(objective => 0.0 - merit(scored, objective)))
 }
 
-fn dominates(a: Scored<Int, Int>, b: Scored<Int, Int>, aims: [Aim]) -> Bool {
+fn dominates(a: Scored<Int, Int>, b: Scored<Int, Int>, objectives: [ObjectivePlan]) -> Bool {
   a.violation < b.violation
     or (a.violation == b.violation
-      and aims.all(aim => merit(a, aim) >= merit(b, aim))
-      and aims.any(aim => merit(a, aim) > merit(b, aim)))
+      and objectives.all(objective => merit(a, objective) >= merit(b, objective))
+      and objectives.any(objective => merit(a, objective) > merit(b, objective)))
 }
 
-fn undominated(group: Members, aims: [Aim]) -> Members {
+fn undominated(group: Members, objectives: [ObjectivePlan]) -> Members {
   group
-    .filter(scored => not group.any(other => dominates(other, scored, aims)))
-    .sorted_by(scored => front_key(scored, aims))
+    .filter(scored => not group.any(other => dominates(other, scored, objectives)))
+    .sorted_by(scored => front_key(scored, objectives))
 }
 
-fn without_repeats(layer: Members, aims: [Aim]) -> Members {
+fn without_repeats(layer: Members, objectives: [ObjectivePlan]) -> Members {
   var distinct = copy layer
-  distinct.dedup_by(scored => front_key(scored, aims))
+  distinct.dedup_by(scored => front_key(scored, objectives))
   distinct
 }
 
-fn best_first_in(layer: Members, aim: Aim) -> Members {
-  layer.sorted_by(scored => 0.0 - merit(scored, aim))
+fn best_first_in(layer: Members, objective: ObjectivePlan) -> Members {
+  layer.sorted_by(scored => 0.0 - merit(scored, objective))
 }
 
-fn room(scored: Scored<Int, Int>, layer: Members, aims: [Aim]) -> F64 {
-  aims.sum(aim => {
-    line = best_first_in(layer, aim)
+fn room(scored: Scored<Int, Int>, layer: Members, objectives: [ObjectivePlan]) -> F64 {
+  objectives.sum(objective => {
+    line = best_first_in(layer, objective)
     at = line.find(scored) else panic("it's in the layer")
-    range = merit(line[0], aim) - merit(line[line.size - 1], aim)
-    gap = merit(line.get(at - 1) else scored, aim) - merit(line.get(at + 1) else scored, aim)
+    range = merit(line[0], objective) - merit(line[line.size - 1], objective)
+    gap = merit(line.get(at - 1) else scored, objective)
+      - merit(line.get(at + 1) else scored, objective)
     if range > 0.0 and range.is_finite() { gap / range } else { 0.0 }
   })
 }
 
-fn in_layers(group: Members, aims: [Aim]) -> Members {
+fn in_layers(group: Members, objectives: [ObjectivePlan]) -> Members {
   var ranked = Members()
   while ranked.size < group.size {
-    layer = undominated(group.filter(scored => not ranked.has(scored)), aims)
-    distinct = without_repeats(layer, aims)
-    bests = aims.map(aim => best_first_in(distinct, aim)[0])
-    by_room = distinct.sorted_by(scored => 0.0 - room(scored, distinct, aims))
+    layer = undominated(group.filter(scored => not ranked.has(scored)), objectives)
+    distinct = without_repeats(layer, objectives)
+    bests = objectives.map(objective => best_first_in(distinct, objective)[0])
+    by_room = distinct.sorted_by(scored => 0.0 - room(scored, distinct, objectives))
     for scored in bests + by_room + layer { ranked.push_unique(scored) }
   }
 
   ranked
 }
 
-type Judge = order(Order) | aims(Aims)
+type Judge = order(OrderPlan) | objectives(ObjectivePlans)
 
 // The lowest key is the best.
 fn Judge.key(self, scored: Scored<Int, Int>) -> (F64, List<F64>) {
   match self {
     :order(order) => (scored.violation, [F64(order.key(scored).1)])
-    :aims(aims) => front_key(scored, aims)
+    :objectives(objectives) => front_key(scored, objectives)
   }
 }
 
 // The model of who survives, as README.md and NOTES.md tell it.
 fn survivors(island: IslandPlan, members: Members, newcomers: Members, judge: Judge) -> Members {
-  if judge is :aims(_) and newcomers.is_empty() { return members }
+  if judge is :objectives(_) and newcomers.is_empty() { return members }
 
-  elites = island.elites else if judge is :aims(_) { island.size } else { 1 }
+  elites = island.elites else if judge is :objectives(_) { island.size } else { 1 }
   var stayers = copy members
   while stayers.size > elites and stayers.size + newcomers.size > island.size { _ = stayers.pop() }
 
   ranked = match judge {
     :order(order) => (newcomers + stayers).sorted_by(scored => order.key(scored))
-    :aims(aims) => in_layers(newcomers + stayers, aims)
+    :objectives(objectives) => in_layers(newcomers + stayers, objectives)
   }
 
   copy ranked.first_items(island.size)
@@ -352,7 +250,7 @@ fn possible_routes(pattern: PatternPlan, count: Int) -> List<List<Route>> {
   }
 }
 
-fn compare_with_model(edit optimiser: Optimiser<Int, Int>, plan: Plan, judge: Judge) {
+fn compare_with_model(edit optimiser: Run, plan: Plan, judge: Judge) {
   var log = Members(), model = plan.islands.map(_ => Members())
   for generation in 1..=11 {
     var born = plan.islands.map(_ => Members())
@@ -389,7 +287,7 @@ fn compare_with_model(edit optimiser: Optimiser<Int, Int>, plan: Plan, judge: Ju
 
 test "islands and the best agree with a plain model, under any consistent order" (
   plan: Plan,
-  order: Order,
+  order: OrderPlan,
 ) {
   var optimiser = start(plan, is_better_in(_, _, order))
   compare_with_model(edit optimiser, plan, :order(order))
@@ -397,14 +295,18 @@ test "islands and the best agree with a plain model, under any consistent order"
 
 test "islands and the best agree with a plain model, under any objectives" (
   plan: Plan,
-  aims: Aims,
+  objectives: ObjectivePlans,
 ) {
-  var optimiser = start_with_aims(plan, aims)
-  compare_with_model(edit optimiser, plan, :aims(aims))
+  var optimiser = start_with_objectives(plan, objectives)
+  compare_with_model(edit optimiser, plan, :objectives(objectives))
 }
 
-test "the front is always that of a log of every score" (plan: Plan, aims: Aims, seed: Int) {
-  var optimiser = start_with_aims(plan, aims), rng = random.new(seed), log = Members()
+test "the front is always that of a log of every score" (
+  plan: Plan,
+  objectives: ObjectivePlans,
+  seed: Int,
+) {
+  var optimiser = start_with_objectives(plan, objectives), rng = random.new(seed), log = Members()
   for _ in 0..4 {
     var entries = optimiser.pending()
     rng.shuffle(edit entries)
@@ -416,7 +318,8 @@ test "the front is always that of a log of every score" (plan: Plan, aims: Aims,
         log.push(rounded(Scored { id, island, candidate, violation, score }, plan))
       }
 
-      expected = without_repeats(undominated(log.sorted_by(scored => scored.id), aims), aims)
+      expected =
+        without_repeats(undominated(log.sorted_by(scored => scored.id), objectives), objectives)
       expect all_rounded(optimiser.front(), plan) == expected
         and rounded_best(optimiser, plan) == expected.first()
     }
@@ -427,14 +330,14 @@ test "the front is always that of a log of every score" (plan: Plan, aims: Aims,
 
 shared port Scores = Desk { report, advanced, accepted_count }
 
-type Desk { optimiser: Optimiser<Int, Int>, accepted: Int = 0 }
+type Desk { optimiser: Run, accepted: Int = 0 }
 
 fn Desk.report(edit self, id: Int, score: Int?) fails genetic.Refusal {
   answer(edit @optimiser, id, score) catch :repeated(_) { return }
   @accepted += 1
 }
 
-fn Desk.advanced(self) -> Optimiser<Int, Int> fails genetic.Waiting {
+fn Desk.advanced(self) -> Run fails genetic.Waiting {
   var next = copy @optimiser
   next.advance()
   next
