@@ -1,5 +1,4 @@
-// Plans from which whole runs are generated, with every feature in use at once. runs.tests runs
-// them.
+// Plans from which whole runs are generated, with every feature in use at once.
 
 import genetic { Constraint, Entry, Island, Migration, Objective, Optimiser, Rng, Route }
 import random

@@ -1,4 +1,5 @@
-// Whole runs, seen from outside the package, with every feature in use at once.
+// Whole runs, seen from outside the package. They're generated from plans.tests, and compared with
+// each other or with model.tests.
 
 import genetic { Entry, Scored }
 import random
@@ -68,6 +69,18 @@ test "shuffled, repeated and stray scores give the same run as orderly ones" (
   }
 }
 
+// Also checks that the candidate was repaired and then measured. The log is for the model.
+fn answer_and_log(edit optimiser: Run, entry: Entry<Int>, plan: Plan, edit log: Members) {
+  Entry { id, island, candidate, violation } = entry
+  expect candidate % 2 == 0 and violation == max(excess_over_twenty(candidate), 0.0)
+
+  outcome = score_of(entry, plan.seed)
+  answer(edit optimiser, id, outcome)
+  if outcome is some(score) {
+    log.push(rounded(Scored { id, island, candidate, violation, score }, plan))
+  }
+}
+
 // Also checks that each of the group is shown with the violation that was measured.
 fn all_rounded(group: [Member], plan: Plan) -> List<Member> {
   expect group.all(scored => scored.violation == max(excess_over_twenty(scored.candidate), 0.0))
@@ -86,15 +99,7 @@ test "the best is always the best in a log of every score" (plan: Plan, seed: In
     var entries = optimiser.pending()
     rng.shuffle(edit entries)
     for entry in entries {
-      Entry { id, island, candidate, violation } = entry
-      expect candidate % 2 == 0 and violation == max(excess_over_twenty(candidate), 0.0)
-
-      outcome = score_of(entry, plan.seed)
-      answer(edit optimiser, id, outcome)
-      if outcome is some(score) {
-        log.push(rounded(Scored { id, island, candidate, violation, score }, plan))
-      }
-
+      answer_and_log(edit optimiser, entry, plan, edit log)
       expect rounded_best(optimiser, plan) == best_of(log, judge)
     }
 
@@ -115,20 +120,14 @@ test "the best is always the best in a log of every score" (plan: Plan, seed: In
 fn compare_with_model(edit optimiser: Run, plan: Plan, judge: Judge) {
   var log = Members(), expected = plan.islands.map(_ => Members())
   for generation in 1..=11 {
-    var born = plan.islands.map(_ => Members())
-    for entry in optimiser.pending() {
-      Entry { id, island, candidate, violation } = entry
-      outcome = score_of(entry, plan.seed)
-      answer(edit optimiser, id, outcome)
-      if outcome is some(score) {
-        born[island].push(rounded(Scored { id, island, candidate, violation, score }, plan))
-      }
-    }
+    var born = Members()
+    for entry in optimiser.pending() { answer_and_log(edit optimiser, entry, plan, edit born) }
+    log.extend(born)
 
     optimiser.advance()
     for at, island in plan.islands {
-      expected[at] = survivors(island, expected[at], born[at], judge)
-      log.extend(born[at])
+      expected[at] =
+        survivors(island, expected[at], born.filter(child => child.island == at), judge)
       expect optimiser.pending().count(entry => entry.island == at) == island.children
     }
 
@@ -173,13 +172,7 @@ test "the front is always that of a log of every score" (
     var entries = optimiser.pending()
     rng.shuffle(edit entries)
     for entry in entries {
-      Entry { id, island, candidate, violation } = entry
-      outcome = score_of(entry, plan.seed)
-      answer(edit optimiser, id, outcome)
-      if outcome is some(score) {
-        log.push(rounded(Scored { id, island, candidate, violation, score }, plan))
-      }
-
+      answer_and_log(edit optimiser, entry, plan, edit log)
       expected = front_of(log, objectives)
       expect all_rounded(optimiser.front(), plan) == expected
         and rounded_best(optimiser, plan) == expected.first()
