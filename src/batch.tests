@@ -1,10 +1,8 @@
-fn is_lower<S: Ordered>(a: S, b: S) -> Bool { a < b }
-
-const lowest = Goal<F64> { aim: :comparison(is_lower) }
+import ./helpers { is_lower, lowest }
 
 // Its ids are 10, 11 and 12.
-fn three_wings() -> Batch<Text, F64> {
-  var batch = Batch<Text, F64>.new(10)
+fn three_wings() -> Batch<Text, Int> {
+  var batch = Batch<Text, Int>.new(10)
   for name in ["delta", "swept", "gull"] { batch.add(0, name, 0.0) }
   batch
 }
@@ -12,7 +10,7 @@ fn three_wings() -> Batch<Text, F64> {
 test "a candidate is pending until it's scored or marked failed" {
   var batch = three_wings()
   expect batch.pending().map(entry => entry.id) == [10, 11, 12]
-  batch.score(12, 1.5, lowest)
+  batch.score(12, 2, lowest)
   batch.mark_failed(10)
   expect batch.pending() == [Entry { id: 11, island: 0, candidate: "swept", violation: 0.0 }]
   expect batch.waiting == 1
@@ -20,12 +18,12 @@ test "a candidate is pending until it's scored or marked failed" {
 
 test "a second answer is refused, and changes nothing" {
   var batch = three_wings()
-  batch.score(10, 1.5, lowest)
+  batch.score(10, 2, lowest)
   batch.mark_failed(11)
   before = copy batch
 
   id = each(0, 9, 10, 11)
-  expect batch.score(id, 0.5, lowest) fails :repeated(id)
+  expect batch.score(id, 1, lowest) fails :repeated(id)
   expect batch.mark_failed(id) fails :repeated(id)
   expect batch == before
 }
@@ -33,7 +31,7 @@ test "a second answer is refused, and changes nothing" {
 test "an answer for an unknown id is refused, and changes nothing" {
   var batch = three_wings()
   id = each(Int.min_value(), -1, 13, Int.max_value())
-  expect batch.score(id, 0.5, lowest) fails :unknown(id)
+  expect batch.score(id, 1, lowest) fails :unknown(id)
   expect batch.mark_failed(id) fails :unknown(id)
   expect batch == three_wings()
 }

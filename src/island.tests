@@ -1,8 +1,5 @@
 import random
-
-fn is_lower(a: Int, b: Int) -> Bool { a < b }
-
-const lowest = Goal<Int> { aim: :comparison(is_lower) }
+import ./helpers { lowest }
 
 // Each candidate is its own score, and children are plain copies.
 fn island_of(size: Count, elites: Count) -> Population<Int, Int> {

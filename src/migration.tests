@@ -1,9 +1,6 @@
 import random
+import ./helpers { lowest }
 import ./island { Island }
-
-fn is_lower(a: Int, b: Int) -> Bool { a < b }
-
-const lowest = Goal<Int> { aim: :comparison(is_lower) }
 
 // An island of three, whose members are their own ids and scores.
 fn population_of(numbers: [Int]) -> Population<Int, Int> {

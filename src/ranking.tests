@@ -1,8 +1,8 @@
+import ./helpers { is_lower }
+
 fn scored(violation: Violation, score: Int) -> Scored<Text, Int> {
   Scored { id: 0, island: 0, candidate: "wing", violation, score }
 }
-
-fn is_lower(a: Int, b: Int) -> Bool { a < b }
 
 expect scored(0.0, 1).is_feasible()
 expect not scored(F64.from_bits(1), 1).is_feasible()

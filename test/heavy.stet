@@ -1,17 +1,13 @@
 // Times steady-state runs with large candidates against the same runs with small ones.
 
-import genetic { Island, Migration, Objective, Optimiser, Pattern, Rng }
+import genetic { Island, Migration, Optimiser, Pattern, Rng }
 import random
+import /tests/pairs { Pair, both_lower, first }
 
 type Weights = List<F64>
-type Pair = (F64, F64)
 type Run = Optimiser<Weights, Pair>
 
-fn first(pair: Pair) -> F64 { pair.0 }
-fn second(pair: Pair) -> F64 { pair.1 }
 fn redraw(edit weights: Weights, edit rng: Rng) { weights[rng.below(2)] = rng.float() }
-
-const both_lower: List<Objective<Pair>> = [:lower(first), :lower(second)]
 
 fn time_of(edit run: Run, generations: Size) -> Duration {
   started = Clock.monotonic()

@@ -3,9 +3,9 @@
 import genetic { Island, Optimiser, Scored }
 import random
 import genetic/reals { Range }
+import ./pairs { Pair, first }
 
 type Genes = List<F64>
-type Pair = (F64, F64)
 
 const ranges = List.filled(5, Range { low: 0.0, high: 1.0 })
 
@@ -14,8 +14,7 @@ fn evaluate(genes: Genes) -> Pair {
   (x, g - x * x / g)
 }
 
-fn first(pair: Pair) -> F64 { pair.0 }
-fn second(pair: Pair, scale: F64) -> F64 { pair.1 * scale }
+fn scaled_second(pair: Pair, scale: F64) -> F64 { pair.1 * scale }
 
 fn search(seed: Int, scale: F64) -> Optimiser<Genes, Pair> {
   var rng = random.new(seed)
@@ -29,7 +28,7 @@ fn search(seed: Int, scale: F64) -> Optimiser<Genes, Pair> {
 
   var optimiser = Optimiser<Genes, Pair>.with_objectives(
     [island],
-    [:lower(first), :lower(second(_, scale))],
+    [:lower(first), :lower(scaled_second(_, scale))],
     seed,
     [:repair(reals.clamp(_, _, ranges))],
   )

@@ -1,15 +1,10 @@
 // Small runs with objectives, whose outcomes were worked out by hand.
 
 import genetic { Island, Migration, NoObjectives, Objective, Optimiser, Scored }
+import ./pairs { Pair, both_lower, first, second }
 
 // Each candidate is its own score, and children are plain copies.
-type Pair = (F64, F64)
 type Run = Optimiser<Pair, Pair>
-
-fn first(pair: Pair) -> F64 { pair.0 }
-fn second(pair: Pair) -> F64 { pair.1 }
-
-const both_lower: List<Objective<Pair>> = [:lower(first), :lower(second)]
 
 fn island_of(starters: [(Int, Int)]) -> Island<Pair> {
   Island { starters: starters.map(((x, y)) => (F64(x), F64(y))), operator: :sequence([]) }

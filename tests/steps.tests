@@ -3,6 +3,7 @@
 import genetic { Constraint, Island, Migration, Objective, Optimiser, Rng, Scored, ViolationStep }
 import sim
 import tasks
+import ./pairs { Pair, both_lower }
 
 // A candidate says by how much it breaks each of two measures, and what it scores.
 data Trial<S> { breaks: (F64, F64), score: S }
@@ -135,19 +136,18 @@ test "a step has to be finite and above 0" {
   }) fails tasks.StopReport { .. }
 }
 
-type Pair = (Int, Int)
-
-fn first(pair: Pair) -> F64 { F64(pair.0) }
-fn second(pair: Pair) -> F64 { F64(pair.1) }
-
-const both_lower: List<Objective<Pair>> = [:lower(first), :lower(second)]
-
 fn start_with_objectives(islands: [Island<Trial<Pair>>], step: ViolationStep?) -> Run<Pair> {
   Run<Pair>.with_objectives(islands, both_lower, 1, measures<Pair>(), every_generation, step)
 }
 
 test "objectives decide between violations of the same number of steps" {
-  island = island_of([(2.1, (1, 9)), (1.9, (5, 5)), (2.4, (9, 1)), (1.6, (6, 6)), (2.6, (0, 0))])
+  island = island_of([
+    (2.1, (1.0, 9.0)),
+    (1.9, (5.0, 5.0)),
+    (2.4, (9.0, 1.0)),
+    (1.6, (6.0, 6.0)),
+    (2.6, (0.0, 0.0)),
+  ])
   var run = start_with_objectives([island], 1.0), exact = start_with_objectives([island], none)
   run.score_pending(trial => trial.score)
   expect ids(run.front()) == [0, 1, 2] and run.best()?.id == 0
@@ -160,13 +160,16 @@ test "objectives decide between violations of the same number of steps" {
 }
 
 test "a feasible candidate dominates one whose violation rounds to no steps" {
-  var run = start_with_objectives([island_of([(0.1, (1, 1)), (0.4, (0, 0)), (0.0, (9, 9))])], 1.0)
+  var run = start_with_objectives(
+    [island_of([(0.1, (1.0, 1.0)), (0.4, (0.0, 0.0)), (0.0, (9.0, 9.0))])],
+    1.0,
+  )
   end_generation(edit run)
   expect ids(run.front()) == [2] and ids(run.members(0)) == [2, 1, 0]
 }
 
 test "very large violations stay in order with objectives too" {
-  island = island_of([(2e300, (2, 2)), (F64.infinity(), (1, 1)), (1e300, (3, 3))])
+  island = island_of([(2e300, (2.0, 2.0)), (F64.infinity(), (1.0, 1.0)), (1e300, (3.0, 3.0))])
   var run = start_with_objectives([island], 1e-300)
   end_generation(edit run)
   expect ids(run.front()) == [2] and ids(run.members(0)) == [2, 0, 1]
@@ -202,7 +205,7 @@ test "a run with objectives refuses the same steps" {
   step = each(0.0, -1.0, F64.infinity(), F64.nan())
   sim.allow_panics(1)
   expect tasks.isolated(() => {
-    Run<Pair>.with_objectives([island_of([(1.0, (1, 1))])], both_lower, 1, violation_step: step)
+    Run<Pair>.with_objectives([island_of([(1.0, (1.0, 1.0))])], both_lower, 1, violation_step: step)
       .waiting()
   }) fails tasks.StopReport { .. }
 }
