@@ -1,7 +1,7 @@
 #!/bin/sh
 # Proves new programs that add the package, as a user's would. An importer's proof assumes less of
 # the package than the package's own does, so it can fail where that passes. Run it from the
-# project's top. With nothing cached, it takes several minutes.
+# project's top. With nothing cached, it takes about a quarter of an hour.
 set -eu
 
 package=$PWD
@@ -15,12 +15,13 @@ stet add "$package" local/genetic > log 2>&1 || { cat log; exit 1; }
 
 give_up() { cat log; echo "FAILED: $1"; exit 1; }
 
-# Proves the program that's on standard input, and expects that exit code.
+# Proves the program that's on standard input, and expects that exit code. A third argument
+# replaces the options for `stet prove`.
 proves() {
   cat > src/main.stet
   rm -rf proofs
   started=$(date +%s) code=0
-  stet prove --time-limit 180 > log 2>&1 || code=$?
+  stet prove ${3:---time-limit 180} > log 2>&1 || code=$?
   [ "$code" -eq "$2" ] || give_up "$1 exits with $code"
   echo "$1: $(($(date +%s) - started)) s"
 }
@@ -171,16 +172,29 @@ sums | proves "sums" 0
 sums_by_loop | proves "sums by a loop" 0
 first_difference | proves "the first difference" 0
 
-{
-  comparing 'type Score = Int' '100 * n + 1' 'a < b' |
-    sed 's/run\.advance()/end_generation(edit run)/'
+# Adds a claim that rests on the package's, so that the proof has to follow an island's sort.
+resting() {
+  sed 's/run\.advance()/end_generation(edit run)/'
   echo '
 fn end_generation(edit run: Optimiser<Int, Score>) {
   claim if succeeds { not run.pending().is_empty() }
 
   run.advance()
 }'
-} | proves "a key in the score, and a claim that rests on the package's" 0
+}
+
+key() { comparing 'type Score = Int' '100 * n + 1' 'a < b'; }
+first_item() { comparing 'type Score = List<F64>' '[F64(n), 1.0]' 'a[0] < b[0]'; }
+
+key | resting | proves "a key in the score, and a claim that rests on the package's" 0
+
+# These take minutes. They don't use the cache, since the prover only searches briefly if it has
+# just proved a program that differs in nothing but its comparison.
+proves_slowly() { proves "$1" 0 '--fresh --time-limit 900'; }
+
+faults | resting | proves_slowly "weighted faults, and such a claim"
+first_item | with_step | resting | proves_slowly "a comparison that could panic, a step and such a claim"
+first_difference | resting | proves_slowly "the first difference, and such a claim"
 
 proves "a helper that never starts a run" 0 << EOF
 import local/genetic { Optimiser }
