@@ -140,35 +140,26 @@ fn sort_best_first<C: Owned, S: Owned + Equal>(edit group: List<Scored<C, S>>, g
 
   :comparison(is_better) = goal.aim else panic("objectives rank in layers")
 
-  spec is_orderly = is_consistent(goal) and are_rankable(given, goal)
-
   // A run with no step has a sort of its own, so that it doesn't look for one at every pair.
   if goal.step is none {
-    prove if is_orderly {
-      is_strict_weak_order(group, (a, b) => outranks(a, b, none, is_better))
-    }
-
-    group.sort_with((a, b) => outranks(a, b, none, is_better))
-
-    // The package's own proof can do without these steps, but an importer's needs them if its
-    // comparison could panic.
-    proof {
-      prove if is_orderly { group.sorted((a, b) => outranks(a, b, none, is_better)) }
-      prove if is_orderly { is_best_first(group, goal) }
-    }
+    sort_by_rank(edit group, goal, (a, b) => outranks(a, b, none, is_better))
   } else {
-    prove if is_orderly {
-      is_strict_weak_order(group, (a, b) => outranks(a, b, goal.step, is_better))
-    }
-
-    group.sort_with((a, b) => outranks(a, b, goal.step, is_better))
-
-    // These are for an importer too.
-    proof {
-      prove if is_orderly { group.sorted((a, b) => outranks(a, b, goal.step, is_better)) }
-      prove if is_orderly { is_best_first(group, goal) }
-    }
+    sort_by_rank(edit group, goal, (a, b) => outranks(a, b, goal.step, is_better))
   }
+}
+
+// `ranks_above` has to be the goal's order. Only the proof uses the goal.
+inline fn sort_by_rank<C: Owned, S: Owned + Equal>(
+  edit group: List<Scored<C, S>>,
+  goal: Goal<S>,
+  ranks_above: fn(Scored<C, S>, Scored<C, S>) -> Bool,
+) {
+  // Without this step, the proof that the group ends up in order takes a long search.
+  prove if is_consistent(goal) and are_rankable(group, goal) {
+    is_strict_weak_order(group, ranks_above)
+  }
+
+  group.sort_with(ranks_above)
 }
 
 // Breeds the next batch. An island on which nothing has been scored yet has no members, so it
