@@ -99,9 +99,8 @@ pub type Optimiser<C: Owned + Copy, S: Owned + Copy + Equal> {
     if (old self).obeys_constraints() { @obeys_constraints() }
   }
 
-  // No member has a NaN, or ranks above one that dominates it. This can't be claimed of the type,
-  // since every importer has to prove such a claim, and would have to follow a sort by its own
-  // comparison to do so.
+  // No member has a NaN, or ranks above one that dominates it. For why this isn't claimed of the
+  // type, see "Importers' proofs" in MAINTAINING.md.
   claim every pub method {
     if (old self).has_sound_members() { @has_sound_members() }
   }
@@ -392,8 +391,8 @@ pub inline fn Optimiser.advance(edit self) fails Waiting uses nothing {
   @turn_over()
 }
 
-// Every importer has to prove that this keeps the type's claims, and would be made to prove any
-// other claim or step that's written here too. So those that follow a comparison stay in `advance`.
+// The work of `advance`. Before you add a claim or a proof step here, see "Importers' proofs" in
+// MAINTAINING.md.
 inline fn Optimiser.turn_over(edit self) {
   require @batch.waiting == 0
 

@@ -1,7 +1,6 @@
 #!/bin/sh
-# Proves new programs that add the package, as a user's would. An importer's proof assumes less of
-# the package than the package's own does, so it can fail where that passes. Run it from the
-# project's top. With nothing cached, it takes about a quarter of an hour.
+# Proves new programs that add the package, as a user's would. See "Importers' proofs" in
+# MAINTAINING.md. Run it from the project's top. It takes about a quarter of an hour.
 set -eu
 
 package=$PWD

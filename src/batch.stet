@@ -137,7 +137,7 @@ pub fn Batch.best<C: Owned + Copy, S: Owned + Copy + Equal>(
 }
 
 // Returns the position of the best scored candidate, or none if none outranks `earlier`. It's apart
-// from `best`, so that an importer can see that the best was scored without following a comparison.
+// from `best`, for the sake of "Importers' proofs" in MAINTAINING.md.
 fn Batch.find_best<C: Owned + Copy, S: Owned + Copy + Equal>(
   self,
   earlier: Scored<C, S>?,

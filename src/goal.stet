@@ -25,9 +25,7 @@ pub type Aim<S: Owned> =
 // All that decides how a run ranks its candidates.
 pub data Goal<S: Owned> { aim: Aim<S>, step: ViolationStep? = none }
 
-// A proof about a stored function goes by those of its type that the program stores. If there are
-// none, it knows nothing of a call, and can't prove what's claimed of sorting by a comparison. So a
-// run with objectives stores one, which is never called. One that only a claim stores won't do.
+// This does nothing at run time. See "Importers' proofs" in MAINTAINING.md.
 pub fn store_a_comparison<S: Owned>() { _ = Aim<S>.comparison(always_ties) }
 
 fn always_ties<S: Owned>(_a: S, _b: S) -> Bool { false }

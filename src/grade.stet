@@ -12,8 +12,7 @@ pub type Grade = F64 where not it.is_nan()
 // round them to the same number, or overflow.
 const too_many_steps = 9_007_199_254_740_992.0
 
-// This returns a plain F64, since a Grade would need a guard. An importer's proof couldn't then
-// tell that a comparison of two candidates returns, and so couldn't follow an island's sort.
+// This returns a plain F64, since a Grade would need a guard, which slows an island's sort.
 pub fn grade_of(violation: Violation, step: ViolationStep?) -> F64 {
   claim result == graded(violation, step)
 

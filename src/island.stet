@@ -39,6 +39,7 @@ pub type Population<C: Owned, S: Owned + Equal> {
   // The best comes first.
   pub readonly members: List<Scored<C, S>>,
 }
+  // For why this isn't claimed of the type, see "Importers' proofs" in MAINTAINING.md.
   claim every method {
     if old @members.size <= old @size { @members.size <= @size }
   }

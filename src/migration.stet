@@ -49,7 +49,7 @@ pub fn migrate<C: Owned + Copy, S: Owned + Copy + Equal>(
   }
 
   // This follows from the claim above. `advance` needs it to show that an island's best is still as
-  // good as each of its children, and no step in `turn_over` may work that out.
+  // good as each of its children, and `turn_over` mustn't work that out (see MAINTAINING.md).
   claim every at in 0..populations.size {
     if is_consistent(goal) and have_sound_members(old populations, goal) {
       populations[at].matches_all_of((old populations)[at], goal)
