@@ -141,26 +141,17 @@ fn sort_best_first<C: Owned, S: Owned + Equal>(edit group: List<Scored<C, S>>, g
 
   :comparison(is_better) = goal.aim else panic("objectives rank in layers")
 
+  // Without this, the proof that the group ends up in order takes a long search.
+  prove if is_consistent(goal) and are_rankable(given, goal) {
+    is_strict_weak_order(group, (a, b) => outranks(a, b, goal.step, is_better))
+  }
+
   // A run with no step has a sort of its own, so that it doesn't look for one at every pair.
   if goal.step is none {
-    sort_by_rank(edit group, goal, (a, b) => outranks(a, b, none, is_better))
+    group.sort_with((a, b) => outranks(a, b, none, is_better))
   } else {
-    sort_by_rank(edit group, goal, (a, b) => outranks(a, b, goal.step, is_better))
+    group.sort_with((a, b) => outranks(a, b, goal.step, is_better))
   }
-}
-
-// `ranks_above` has to be the goal's order. Only the proof uses the goal.
-inline fn sort_by_rank<C: Owned, S: Owned + Equal>(
-  edit group: List<Scored<C, S>>,
-  goal: Goal<S>,
-  ranks_above: fn(Scored<C, S>, Scored<C, S>) -> Bool,
-) {
-  // Without this step, the proof that the group ends up in order takes a long search.
-  prove if is_consistent(goal) and are_rankable(group, goal) {
-    is_strict_weak_order(group, ranks_above)
-  }
-
-  group.sort_with(ranks_above)
 }
 
 // Breeds the next batch. An island on which nothing has been scored yet has no members, so it
