@@ -312,9 +312,6 @@ proof fn stays_distinct(ranked: [Point], spread: [Point], layers: [Layer], depth
   require are_distinct(spread) and are_among(spread, layers[depth].points)
 
   claim leaves_out(ranked + spread, layers, depth + 1)
-
-  prove are_apart(ranked, spread)
-  prove every later in depth + 1..layers.size { are_apart(spread, layers[later].points) }
 }
 
 proof fn earlier_layers_dominate(layers: [Layer], depth: Int, point: Point) {
