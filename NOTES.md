@@ -21,7 +21,8 @@ These hold for any objectives, for every comparison that README.md allows, and w
 - Failed candidates don't breed, unless their island has no scored member at all. It then breeds from its last batch, with every candidate equally likely.
 - Infeasible candidates are handed out and scored like any other. So are children that equal an earlier candidate.
 - Members are never scored again, so a lucky noisy score stands.
-- Migrants move after the generation's children have been admitted, and before the next are bred. They all leave before any arrive, and an island that's sent the same one by several routes gets it once.
+- Migrants move after the generation's children have been admitted, and before the next are bred. They all leave before any arrive.
+- An island that already has a migrant doesn't get it twice, so a long-lived member can't fill an island with copies of itself. An island that's sent the same one by several routes gets it once.
 - The worst members make room for migrants, even one that's being sent again. So an island of 1, 2 and 5, where lower is better, that's sent 5 and 6 is left with 1, 2 and 6.
 - A candidate's `island` is where it was born, even after it migrates.
 - If an ordering repeats a gene, `lists.order_crossover` matches its nth copy in one parent with its nth copy in the other.

@@ -278,6 +278,16 @@ fn end_without_children(edit optimiser: Optimiser<Int, Int>) {
   optimiser.advance()
 }
 
+test "a migrant that's sent in every generation only joins an island once, though there's room" {
+  islands = [1, 2].map(n => Island<Int> { starters: [n], operator: :sequence([]), size: 3 })
+  migration = Migration { pattern: :routes([(0, 1)]), interval: 1 }
+  var optimiser = Optimiser<Int, Int>.new(islands, lower_is_better, 1, [], migration)
+  for _ in 0..3 {
+    end_without_children(edit optimiser)
+    expect optimiser.members(1).map(member => member.id) == [0, 1]
+  }
+}
+
 test "the worst member makes room for a migrant, even if it's being sent again itself" {
   islands = [
     Island<Int> { starters: [1, 2], operator: :sequence([]), size: 3, elites: 2 },
