@@ -4,10 +4,10 @@
 set -eu
 
 package=$PWD
-program=$(mktemp -d)
-trap 'rm -rf "$program"' EXIT
-cd "$program"
-mkdir src
+scratch=$(mktemp -d)
+trap 'rm -rf "$scratch"' EXIT
+mkdir -p "$scratch/program/src"
+cd "$scratch/program"
 cp "$package/package.stet" .
 echo 'fn main() {}' > src/main.stet
 stet add "$package" local/genetic > log 2>&1 || { cat log; exit 1; }
@@ -187,13 +187,24 @@ first_item() { comparing 'type Score = List<F64>' '[F64(n), 1.0]' 'a[0] < b[0]';
 
 key | resting | proves "a key in the score, and a claim that rests on the package's" 0
 
-# These take minutes. They don't use the cache, since the prover only searches briefly if it has
-# just proved a program that differs in nothing but its comparison.
-proves_slowly() { proves "$1" 0 '--fresh --time-limit 900'; }
+# These take minutes. Each starts with an empty cache, since the prover only searches briefly if it
+# has just proved a program that differs in nothing but its comparison.
+proves_slowly() {
+  rm -rf "$scratch/cache"
+  proves_again "$1"
+}
+
+# This keeps the cache of the last slow proof, as a user would who has just edited that program.
+proves_again() (
+  export STET_CACHE="$scratch/cache"
+  proves "$1" 0 '--time-limit 900'
+)
 
 faults | resting | proves_slowly "weighted faults, and such a claim"
+first_item | resting | proves_slowly "a comparison that could panic, and such a claim"
 first_item | with_step | resting | proves_slowly "a comparison that could panic, a step and such a claim"
 first_difference | resting | proves_slowly "the first difference, and such a claim"
+first_difference | sed 's/x < b/x > b/' | resting | proves_again "the same, with the comparison reversed"
 
 proves "a helper that never starts a run" 0 << EOF
 import local/genetic { Optimiser }
