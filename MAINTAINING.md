@@ -25,3 +25,7 @@ A program that imports the package proves some of it again, for its own types an
 - The package has no `proved require`, since every importer would have to prove that too. It uses `require` or `claim if`, and test/no_proved_require.sh checks.
 
 **An importer whose claims rest on the package's proves those as well,** and so does follow the sort. A proof about a stored function goes by those of its type that the program stores. If there are none, it knows nothing of a call, and the proof of the sort stalls. So `with_objectives` calls `store_a_comparison`, whose comparison is never used. One that only a claim stores won't do.
+
+**Keep the last step of `sort_best_first`,** though it only repeats a claim. If a comparison could panic, as one that indexes a list can, an importer can't prove that the sort leaves an island in order. Its own claim seldom needs that, so it passes, but only once the prover has given up. Without the step, the prover searches a second time before it does, which costs a minute or more for a comparison that loops.
+
+So a step that no proof needs may still save time, and slow/importers.sh only fails if a proof does. Before you remove one, run that script on both versions side by side, since times vary with the load. Look at "the first difference, and such a claim" and the line after it, and keep README.md's times true.

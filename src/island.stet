@@ -152,6 +152,10 @@ fn sort_best_first<C: Owned, S: Owned + Equal>(edit group: List<Scored<C, S>>, g
   } else {
     group.sort_with((a, b) => outranks(a, b, goal.step, is_better))
   }
+
+  // This repeats the last claim, and the package's own proof doesn't need it. But it saves some
+  // importers a minute or more. See "Importers' proofs" in MAINTAINING.md.
+  prove if is_consistent(goal) and are_rankable(given, goal) { is_best_first(group, goal) }
 }
 
 // Breeds the next batch. An island on which nothing has been scored yet has no members, so it
