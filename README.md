@@ -266,7 +266,16 @@ These are checked at run time, and panic: a weight, probability, step or count t
 
 If your claims don't rest on the package's, your proof doesn't depend on what your comparison does.
 
-A claim that does rest on them, such as one about what `advance` leaves pending, has them proved again for your comparison. On a busy machine, that takes two or three minutes for weighted faults, and about six for a loop over two lists. It can stall or fail for a comparison that sums a list of whole numbers. If it does, work the key out as you score, make that the score, and compare with `<`. slow/importers.sh tries that too.
+A claim that does rest on them, such as one about what `advance` leaves pending, has them proved again for your comparison. These times were measured on four cores, with no cache or saved proofs except in the last row:
+
+| Comparison | By itself | Beside another such proof |
+|-|-:|-:|
+| Weighted faults | 123 s | 174 s |
+| The first numbers of two lists | 123 s | 208 s |
+| A loop over two lists, up to their first difference | 180 s | 317 s |
+| That loop again, straight after it's reversed | 141 s | 189 s |
+
+Such a proof can stall or fail for a comparison that sums a list of whole numbers. If it does, work the key out as you score, make that the score, and compare with `<`. slow/importers.sh tries that too.
 
 Such a claim costs most in a program that never starts a run, and is only handed an optimiser. One that claimed that `advance` leaves something waiting took over eight minutes to prove on a busy machine, against 75 s once it also called `new`. So call `new` somewhere in such a program.
 
